@@ -71,6 +71,8 @@ pub fn Dive.grow_colony(self, edit rng: Rng) -> Colony {
     choices = openings(grown, spots)
     chosen = rng.weighted(choices.map(opening => opening.weight)) else return grown
     delay = @quickest + rng.below(@slowest - @quickest + 1)
+
+    // allow(slow-guard): a colony has only a few dozen crabs.
     grown.add_follower(choices[chosen].spot, Link { model: choices[chosen].model, delay })
   }
 }
