@@ -1,18 +1,4 @@
-// This colony's answers were worked out by hand. Crab 4 sits beside the leader, but is three links
-// from it.
-//
-//       4   0   5         0 ─3→ 1 ─4→ 2 ─2→ 4
-//     3   2   1   6       0 ─9→ 5 ─1→ 6       2 ─5→ 3
-pub fn small_colony() -> Colony {
-  var colony = Colony(Spot { row: 0, column: 3 })
-  colony.add_follower(Spot { row: 1, column: 4 }, Link { model: 0, delay: 3 })
-  colony.add_follower(Spot { row: 1, column: 2 }, Link { model: 1, delay: 4 })
-  colony.add_follower(Spot { row: 1, column: 0 }, Link { model: 2, delay: 5 })
-  colony.add_follower(Spot { row: 0, column: 1 }, Link { model: 2, delay: 2 })
-  colony.add_follower(Spot { row: 0, column: 5 }, Link { model: 0, delay: 9 })
-  colony.add_follower(Spot { row: 1, column: 6 }, Link { model: 5, delay: 1 })
-  colony
-}
+import ./samples { small_colony }
 
 test "depth counts links, and lag adds up their delays" {
   colony = small_colony()

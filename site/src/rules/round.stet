@@ -1,0 +1,84 @@
+// One player's way through a puzzle: watch, accuse, guess some links, and see the answers.
+import ./colony { CrabId }
+import ./puzzle { Puzzle }
+import ./score { Question, question_count }
+
+pub type Phase = watching | linking(accused: CrabId) | revealed(accused: CrabId)
+
+pub type Round {
+  pub readonly puzzle: Frozen<Puzzle>,
+  pub readonly phase: Phase = :watching,
+  // A lamp lights the crab that it's put by, and that crab's neighbors.
+  pub readonly lamps: List<CrabId> = [],
+  pub readonly questions: List<Question> = [],
+}
+  claim @lamps.size <= @puzzle.dive.lamps
+
+pub fn Round.new(take puzzle: Puzzle) -> Round { Round { puzzle: Frozen.of(puzzle) } }
+
+pub fn Round.accused(self) -> CrabId? {
+  match @phase {
+    :watching => none
+    :linking(accused) | :revealed(accused) => accused
+  }
+}
+
+pub fn Round.lamps_left(self) -> Size { @puzzle.dive.lamps - @lamps.size }
+
+// Whether a crab's color and its trace can be seen. The dark lasts only until the accusation.
+pub fn Round.is_lit(self, crab: CrabId) -> Bool {
+  @puzzle.dive.is_lit()
+    or @phase is not :watching
+    or @lamps.any(lamp => lamp == crab or @puzzle.colony.are_neighbors(lamp, crab))
+}
+
+// A lamp that would light nothing new isn't spent.
+pub fn Round.can_place_lamp(self, crab: CrabId) -> Bool {
+  @lamps_left() > 0
+    and not (@is_lit(crab) and @puzzle.colony.neighbors_of(crab).all(other => @is_lit(other)))
+}
+
+pub fn Round.place_lamp(edit self, crab: CrabId) {
+  if @can_place_lamp(crab) { @lamps.push(crab) }
+}
+
+// The accused is never asked about, since that would show that it isn't the leader. The questions
+// start with the crab nearest the leader, which has the fewest hiccups to compare.
+pub fn Round.accuse(edit self, crab: CrabId) {
+  claim if old @phase is :watching { @phase == :linking(crab) } else { identical(self, old self) }
+
+  if @phase is not :watching { return }
+  var asked = @puzzle.to_ask.filter(other => other != crab)
+  asked.truncate(question_count)
+  asked.sort_by(other => @puzzle.colony.depth(other))
+  @questions = asked.map(other => Question { crab: other })
+  @phase = :linking(crab)
+}
+
+// An answer has to be a neighbor, and can be changed until the reveal.
+pub fn Round.answer(edit self, index: Size, model: CrabId) -> Bool {
+  require index < @questions.size
+  claim @phase == old @phase
+  claim result
+    == (@phase is :linking(_) and @puzzle.colony.are_neighbors(@questions[index].crab, model))
+  claim if result { @questions[index].answer == model } else { identical(self, old self) }
+
+  if @phase is not :linking(_) { return false }
+  if not @puzzle.colony.are_neighbors(@questions[index].crab, model) { return false }
+  @questions[index].answer = model
+  true
+}
+
+pub fn Round.unanswered(self) -> Size { @questions.count(question => question.answer is none) }
+
+pub fn Round.finish(edit self) {
+  claim @accused() == old @accused() and @questions == old @questions
+
+  if @phase is :linking(accused) { @phase = :revealed(accused) }
+}
+
+// There's no score until the reveal.
+pub fn Round.total(self) -> Int? {
+  :revealed(accused) = @phase else return none
+  score.for_accusation(@puzzle.colony, accused) + score.for_answers(@puzzle.colony, @questions)
+}

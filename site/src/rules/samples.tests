@@ -1,0 +1,18 @@
+import ./colony { Colony, Link }
+import ./spot { Spot }
+
+// This colony's answers were worked out by hand. Crab 4 sits beside the leader, but is three links
+// from it.
+//
+//       4   0   5         0 ─3→ 1 ─4→ 2 ─2→ 4
+//     3   2   1   6       0 ─9→ 5 ─1→ 6       2 ─5→ 3
+pub fn small_colony() -> Colony {
+  var crabs = Colony(Spot { row: 0, column: 3 })
+  crabs.add_follower(Spot { row: 1, column: 4 }, Link { model: 0, delay: 3 })
+  crabs.add_follower(Spot { row: 1, column: 2 }, Link { model: 1, delay: 4 })
+  crabs.add_follower(Spot { row: 1, column: 0 }, Link { model: 2, delay: 5 })
+  crabs.add_follower(Spot { row: 0, column: 1 }, Link { model: 2, delay: 2 })
+  crabs.add_follower(Spot { row: 0, column: 5 }, Link { model: 0, delay: 9 })
+  crabs.add_follower(Spot { row: 1, column: 6 }, Link { model: 5, delay: 1 })
+  crabs
+}

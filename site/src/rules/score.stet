@@ -1,0 +1,44 @@
+// What a player's guesses are worth.
+import ./colony { Colony, CrabId, leader }
+
+pub const question_count = 5
+pub const link_credit = 10
+
+// "Whom does this crab copy?"
+pub data Question { crab: CrabId, answer: CrabId? = none }
+
+// The credit for accusing a crab that's this many copying links from the leader.
+pub table credit(links: Size) -> Int {
+  0    => 50
+  1    => 30
+  2    => 20
+  3    => 10
+  4    => 5
+  else => 2
+}
+
+// Every guess earns something, and a nearer one never earns less.
+claim every links: Size { credit(links) > 0 }
+
+claim every near: Size {
+  every far: Size {
+    if near < far { credit(near) >= credit(far) }
+  }
+}
+
+pub fn for_accusation(crabs: Colony, accused: CrabId) -> Int {
+  require accused < crabs.size()
+  claim result == credit(crabs.chain_to(accused).size - 1)
+  claim if accused == leader { result == 50 } else { 0 < result < 50 }
+
+  credit(crabs.depth(accused))
+}
+
+pub fn for_answer(crabs: Colony, question: Question) -> Int {
+  answer = question.answer else return 0
+  if crabs.model_of(question.crab) == answer { link_credit } else { 0 }
+}
+
+pub fn for_answers(crabs: Colony, questions: [Question]) -> Int {
+  questions.sum(question => for_answer(crabs, question))
+}
