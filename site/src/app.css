@@ -1,0 +1,39 @@
+/* The picture is as large as fits the window's height, beside a panel of a fixed width. */
+.page {
+  --panel-width: 25rem;
+  --picture-width: max(30rem, (100dvh - 8.5rem) * 4 / 3);
+  max-width: calc(var(--picture-width) + var(--panel-width) + 3rem);
+  margin-inline: auto;
+  padding: 0 1rem 0.75rem;
+}
+
+header {
+  display: flex;
+  flex-wrap: wrap;
+  align-items: center;
+  gap: 0.5rem;
+  padding-block: 0.75rem;
+}
+
+h1 {
+  margin-inline-end: auto;
+  font-size: 1.75rem;
+}
+
+main {
+  display: grid;
+  grid-template-columns: minmax(0, 1fr) var(--panel-width);
+  gap: 1rem;
+}
+
+.screen {
+  display: grid;
+  grid-template-columns: minmax(0, 1fr);
+  align-content: start;
+  gap: 0.625rem;
+}
+
+@media (width < 56rem) {
+  .page { padding-inline: 0.5rem }
+  main { grid-template-columns: minmax(0, 1fr); gap: 0.625rem }
+}

@@ -1,0 +1,27 @@
+// The picture of the colony.
+import browser
+import ../paint/brush { Pen }
+import ../paint/seabed
+import ../rules/layout
+import ../state/game
+
+pub view Stage() {
+  <div class="stage" key={"{game.shown.dive.name} {game.shown.seed}"}>
+    <canvas aria-hidden="true" on.mount={paint_seabed(element)}></canvas>
+  </div>
+}
+
+// Sizes the canvas for this screen, and returns a pen that draws in the layout's units.
+fn pen_for(canvas: HTMLCanvasElement) -> Pen? {
+  scale = window.device_pixel_ratio.clamp(1.25, 2.0)
+  canvas.width = layout.width * scale
+  canvas.height = layout.height * scale
+  pen = try canvas.get_context("2d")
+  pen.scale(scale, scale)
+  pen
+}
+
+fn paint_seabed(canvas: HTMLCanvasElement) {
+  pen = pen_for(canvas) else return
+  seabed.paint(pen, layout.vent(game.shown), game.shown.seed)
+}
