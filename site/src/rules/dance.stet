@@ -41,7 +41,9 @@ pub fn improvise(edit rng: Rng) -> Dance {
     for beat in 0..end - poses.size { poses.push(rhythm.pose(beat)) }
   }
 
-  poses
+  // Without this cut, the leader would always be the crab that changes at the first tick.
+  cut = rng.below(dance_ticks)
+  poses[cut..] + poses[..cut]
 }
 
 // Each rhythm comes twice, but never twice running, even where the dance starts over.
@@ -72,10 +74,10 @@ expect [wrap(-1), wrap(0), wrap(599), wrap(600)] == [599, 0, 599, 0]
 expect Rhythm.sway.pose(0) == Pose { left: 92, right: 8, rhythm: :sway }
 expect Rhythm.sway.pose(8) == Pose { left: 8, right: 92, rhythm: :sway }
 
-test "the rhythm changes twelve times, three to seven seconds apart" (seed: u32) {
+test "the rhythm changes twelve times a minute, three to seven seconds apart" (seed: u32) {
   var rng = random.new(seed)
   poses = improvise(edit rng)
-  changes = List.filled_by(601, tick => tick).filter(tick => is_change(poses, tick))
-  expect changes.size == 13 and changes[0] == 0 and changes[12] == 600
-  for i in 1..13 { expect 30 <= changes[i] - changes[i - 1] <= 70 }
+  changes = List.filled_by(1200, tick => tick).filter(tick => is_change(poses, tick))
+  expect changes.size == 24
+  for i in 1..24 { expect 30 <= changes[i] - changes[i - 1] <= 70 }
 }

@@ -24,7 +24,7 @@ pub data Puzzle {
 pub fn Puzzle.new(dive: Dive, seed: u32) -> Puzzle {
   var rng = random.new(seed)
   grown = dive.grow_colony(edit rng)
-  dances = recording.record(grown, edit rng)
+  dances = recording.record(grown, rng.below(recording.hiccup_period), edit rng)
   names = rng.sample(crab_names.words().list(), grown.size()).map(name => Text(name))
   var to_ask = grown.in_reading_order().filter(id => id != leader)
   rng.shuffle(edit to_ask)

@@ -12,18 +12,18 @@ const hiccup_jerk = 35
 
 type Slip = Int where -max_slip <= it <= max_slip
 
-// Returns each crab's dance.
-pub fn record(crabs: Colony, edit rng: Rng) -> List<Dance> {
+// Returns each crab's dance. `first_hiccup` is the tick of the leader's first.
+pub fn record(crabs: Colony, first_hiccup: Size, edit rng: Rng) -> List<Dance> {
   claim result.size == crabs.size()
   claim every id, crab in crabs.crabs {
     if crab.link is some(link) {
-      is_copy(result[id], result[link.model], link.delay, hiccup_tick(crabs, id))
+      is_copy(result[id], result[link.model], link.delay, hiccup_tick(crabs, id, first_hiccup))
     }
   }
 
   var dances = List<Dance>()
   for id, crab in crabs.crabs {
-    hiccup = hiccup_tick(crabs, id)
+    hiccup = hiccup_tick(crabs, id, first_hiccup)
     poses = match crab.link {
       some(link) => imitate(dances[link.model], link.delay, hiccup, edit rng)
       none => with_hiccups(dance.improvise(edit rng), hiccup)
@@ -98,4 +98,6 @@ fn jerk(height: Height) -> Height {
 
 // Hiccups are handed down, so they tell a crab's model from its other neighbors. For that, no two
 // crabs may hiccup at the same point of the leader's dance. Steps of 38 reach 50 different points.
-fn hiccup_tick(crabs: Colony, id: CrabId) -> Int { (id * 38 + crabs.lag(id) + 17) % hiccup_period }
+fn hiccup_tick(crabs: Colony, id: CrabId, first_hiccup: Size) -> Int {
+  (first_hiccup + id * 38 + crabs.lag(id)) % hiccup_period
+}

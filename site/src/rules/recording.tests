@@ -26,7 +26,7 @@ fn fits_the_clue(candidate: Dance, follower: Dance) -> Bool {
 test "the dances show who copies whom, and how late" {
   var rng = random.new(each(0..4))
   crabs = each(Dive.all).grow_colony(edit rng)
-  dances = record(crabs, edit rng)
+  dances = record(crabs, rng.below(100), edit rng)
   for id, crab in crabs.crabs {
     fitting = crabs.neighbors_of(id).filter(other => fits_the_clue(dances[other], dances[id]))
     if crab.link is some(link) {
