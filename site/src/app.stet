@@ -1,6 +1,7 @@
 import ./rules/dive { Dive }
 import ./state/game
 import ./views/stage { Stage }
+import ./views/transport { Transport }
 
 view Page() {
   <div class="page dark">
@@ -9,7 +10,7 @@ view Page() {
       <DivePicker/>
     </header>
     <main>
-      <section class="screen" aria-label="The colony"><Stage/></section>
+      <section class="screen" aria-label="The colony"><Stage/><Transport/></section>
     </main>
   </div>
 }

@@ -1,13 +1,24 @@
 // The picture of the colony.
 import browser
 import ../paint/brush { Pen }
+import ../paint/scene
 import ../paint/seabed
+import ../paint/sprites { Sprites }
 import ../rules/layout
 import ../state/game
+import ../state/playback
+
+live arranged = layout.on_seafloor(game.shown)
 
 pub view Stage() {
   <div class="stage" key={"{game.shown.dive.name} {game.shown.seed}"}>
     <canvas aria-hidden="true" on.mount={paint_seabed(element)}></canvas>
+    <canvas
+      class="crabs"
+      role="img"
+      aria-label="{game.shown.colony.size()} yeti crabs wave their claws around a vent"
+      on.mount={await animate(element)}
+    ></canvas>
   </div>
 }
 
@@ -24,4 +35,13 @@ fn pen_for(canvas: HTMLCanvasElement) -> Pen? {
 fn paint_seabed(canvas: HTMLCanvasElement) {
   pen = pen_for(canvas) else return
   seabed.paint(pen, layout.vent(game.shown), game.shown.seed)
+}
+
+fn animate(canvas: HTMLCanvasElement) {
+  pen = pen_for(canvas) else return
+  parts = Sprites()
+  loop {
+    scene.paint(pen, parts, game.current, @arranged, playback.time)
+    _ = await Window.next_frame()
+  }
 }
