@@ -37,3 +37,8 @@ main {
   .page { padding-inline: 0.5rem }
   main { grid-template-columns: minmax(0, 1fr); gap: 0.625rem }
 }
+
+/* Beside the picture, the panel takes its height from the picture, and scrolls. */
+@media (width >= 56rem) {
+  .panel { contain: size; min-height: min(44rem, 100dvh - 4.75rem); overflow-y: auto }
+}

@@ -2,6 +2,7 @@ import ./rules/dive { Dive }
 import ./state/game
 import ./views/stage { Stage }
 import ./views/transport { Transport }
+import ./views/watching { Watching }
 
 view Page() {
   <div class="page dark">
@@ -11,6 +12,7 @@ view Page() {
     </header>
     <main>
       <section class="screen" aria-label="The colony"><Stage/><Transport/></section>
+      <section class="panel" aria-label="Your guesses" tabindex="-1"><Watching/></section>
     </main>
   </div>
 }

@@ -1,5 +1,6 @@
 .stage {
   position: relative;
+  container-type: inline-size;
   aspect-ratio: 4 / 3;
   overflow: hidden;
   border-radius: 14px;

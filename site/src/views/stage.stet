@@ -7,6 +7,7 @@ import ../paint/sprites { Sprites }
 import ../rules/layout
 import ../state/game
 import ../state/playback
+import ./markers { Markers }
 
 live arranged = layout.on_seafloor(game.shown)
 
@@ -19,6 +20,7 @@ pub view Stage() {
       aria-label="{game.shown.colony.size()} yeti crabs wave their claws around a vent"
       on.mount={await animate(element)}
     ></canvas>
+    <Markers arranged={@arranged}/>
   </div>
 }
 

@@ -1,0 +1,39 @@
+import test_tabs { BrowserTab, TestColor, css, open_tab, wait }
+
+// Opens a known colony, paused at a tick. The page tests' answers were worked out by hand from its
+// tree, which is given here for Glow, with each crab's delay.
+//
+//     Lint ┬ Fern 9 ┬ Rita 7 ─ Zed 6 ─ Ida 8
+//          │        ├ Otto 5
+//          │        └ Tuft 9 ─ Kiwa 5 ┬ Clem 5
+//          │                          └ Echo 5 ─ Ned 5 ┬ Iggy 7
+//          │                                           └ Dot 6 ┬ Pip 8
+//          │                                                   └ Flo 8
+//          └ Olaf 7 ─ Wisp 9 ┬ Una 7 ─ Vera 9 ─ Silt 9 ─ Fuzz 9 ─ Dune 9
+//                            └ Suki 8 ─ Cleo 5
+//
+// Lint starts to pump, in yellow, at tick 187, and to sway, in blue, at 243. It waves its left claw
+// from 329, and its right from 389.
+pub fn open_colony(dive: Str = "glow", tick: Int = 0) -> BrowserTab {
+  tab = open_tab("/?dive={dive}&colony=7")
+  tab.set_frame_rate(5)
+  tab.click("Pause")
+  tab.type("Tick", "{tick}")
+  tab
+}
+
+pub fn crab_named(name: Str) -> Text { css(".marker", text: name) }
+
+pub fn next_frames() { wait(500ms) }
+
+// Where a crab is in the picture, in pixels.
+pub fn center_of(tab: BrowserTab, name: Str) -> (F64, F64) {
+  (picture, marker) = (tab.bounding_box(css(".crabs")), tab.bounding_box(crab_named(name)))
+  (marker.x + marker.width / 2.0 - picture.x, marker.y + marker.height / 2.0 - picture.y)
+}
+
+// The color of the glow between a crab's feet, where no claw or bubble goes.
+pub fn glow_of(tab: BrowserTab, name: Str) -> TestColor {
+  (x, y) = center_of(tab, name)
+  tab.color_at(css(".crabs"), x, y + tab.bounding_box(crab_named(name)).height * 0.45)
+}

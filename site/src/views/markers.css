@@ -1,0 +1,41 @@
+.marker {
+  position: absolute;
+  height: auto;
+  min-width: 0;
+  min-height: 0;
+  aspect-ratio: 1;
+  padding: 0;
+  translate: -50% -50%;
+  border-radius: 50%;
+  background: none;
+  opacity: 1;
+  transition: box-shadow 150ms;
+}
+
+.marker:enabled { cursor: pointer }
+.marker[aria-pressed="true"] { box-shadow: 0 0 0 2px #fff3e0, 0 0 18px rgb(255 243 224 / 0.35) }
+
+.name {
+  position: absolute;
+  top: 96%;
+  left: 50%;
+  translate: -50% -35%;
+  padding: 0 0.55em;
+  border-radius: 1em;
+  background: rgb(4 12 22 / 0.85);
+  color: #e6eef5;
+  font-size: clamp(0.625rem, 1.5cqw, 0.875rem);
+  font-weight: 600;
+  line-height: 1.45;
+  white-space: nowrap;
+  opacity: 0;
+  pointer-events: none;
+}
+
+.named .name, .marker:focus-visible .name { opacity: 1 }
+.marker[aria-pressed="true"] .name { background: #fff3e0; color: #1a1208 }
+
+@media (hover: hover) {
+  .marker[aria-pressed="false"]:enabled:hover { box-shadow: 0 0 0 1.5px rgb(255 243 224 / 0.45) }
+  .marker:enabled:hover .name { opacity: 1 }
+}

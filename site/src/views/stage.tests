@@ -1,0 +1,66 @@
+import test_tabs { BrowserTab, css, open_tab }
+import ./helpers { center_of, crab_named, glow_of, next_frames, open_colony }
+
+with test_tabs
+
+fn blue_crabs(tab: BrowserTab) -> List<Text> {
+  next_frames()
+  tab.texts(css(".marker")).filter(name => {
+    color = glow_of(tab, name)
+    color.b > color.r
+  })
+}
+
+test "a new color starts at the leader, and reaches each crab after its delays" {
+  set_time_limit(120s)
+  tab = open_colony(tick: 242)
+  expect blue_crabs(tab) == []
+  tab.click("Forward a tick")
+  expect blue_crabs(tab) == ["Lint"]
+  tab.type("Tick", "259")
+  expect blue_crabs(tab) == ["Rita", "Otto", "Fern", "Lint", "Olaf", "Wisp"]
+}
+
+// Whether there's a solid claw high up on one side of a crab.
+fn is_raised(tab: BrowserTab, name: Str, side: F64) -> Bool {
+  (x, y) = center_of(tab, name)
+  [14.0, 20.0, 26.0, 32.0].any(out => tab.color_at(css(".crabs"), x + side * out, y - 22.0).a > 200)
+}
+
+test "the leader has changed claws while a far follower still waves the other" {
+  tab = open_colony(tick: 395)
+  next_frames()
+  expect is_raised(tab, "Lint", 1.0) and not is_raised(tab, "Lint", -1.0)
+  expect is_raised(tab, "Suki", -1.0) and not is_raised(tab, "Suki", 1.0)
+}
+
+test "picking a crab names it and its neighbors" {
+  tab = open_colony()
+  tab.click(crab_named("Pip"))
+  tab.click(crab_named("Zed"))
+  expect tab.texts(css(".marker[aria-pressed=true]")) == ["Zed"]
+  expect tab.texts(css(".marker.named")) == ["Zed", "Ida", "Rita", "Otto"]
+}
+
+test "a lamp lights a crab and its neighbors, and there are only three" {
+  set_time_limit(120s)
+  tab = open_colony(dive: "gloom")
+  tab.click(crab_named("Coco"))
+  tab.click("Put a lamp here (3 left)")
+  expect tab.is_disabled("Put a lamp here (2 left)")
+  next_frames()
+  lit = tab.texts(css(".marker")).filter(name => glow_of(tab, name).a > 15)
+  expect lit == ["Coco", "Rita", "Dot", "Basil"]
+
+  tab.click(crab_named("Pip"))
+  tab.click("Put a lamp here (2 left)")
+  tab.click(crab_named("Gus"))
+  tab.click("Put a lamp here (1 left)")
+  tab.click(crab_named("Vera"))
+  expect tab.is_disabled("Put a lamp here (0 left)")
+}
+
+test "a broken link opens the first dive" {
+  tab = open_tab(each("/?dive=trench&colony=x", "/?colony=-1", "/?colony=99999999999999999999"))
+  expect tab.count(css(".marker")) == 24
+}

@@ -1,0 +1,42 @@
+// The panel for the first part of a round, in which the player looks for the leader.
+import icons { Icon }
+import ../rules/colony { CrabId }
+import ../rules/dive { Dive }
+import ../state/game
+
+table advice(level: Dive) -> Str {
+  :glow  => "Here each rhythm has a color, so see where each new color starts."
+  :gloom => "It's dark here. A lamp lights one crab and its neighbors, and you have three."
+  :abyss => "It's dark here, the crabs are quick, and you have just one lamp."
+}
+
+pub view Watching() {
+  <hgroup>
+    <p class="step">"Step 1 of 3"</p>
+    <h2>"Who started it?"</h2>
+  </hgroup>
+  <p class="muted">
+    "One of these {game.shown.colony.size()} crabs is making up the dance. Each of the others "
+    "copies a neighbor, a moment late. {advice(game.shown.dive)}"
+  </p>
+  if game.picked is some(crab) {
+    <Suspect crab={crab}/>
+  } else {
+    <div class="invitation">
+      <Icon name={icons.pointer}/>
+      <strong>"Pick the crab that changes first"</strong>
+      "You can compare it with its neighbors before you accuse it."
+    </div>
+  }
+}
+
+view Suspect(crab: CrabId) {
+  <div class="actions">
+    if not game.shown.dive.is_lit() {
+      <button disabled={not game.current.can_place_lamp(crab)} on.click={game.place_lamp()}>
+        <Icon name={icons.flashlight}/>
+        "Put a lamp here ({game.current.lamps_left()} left)"
+      </button>
+    }
+  </div>
+}
