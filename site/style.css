@@ -9,7 +9,7 @@
   --popover: light-dark(white, #101f2f);
   --muted: light-dark(white, #101f2f);
   --secondary: light-dark(white, #16293c);
-  --accent: light-dark(white, #1d344b);
+  --accent: light-dark(white, #1a3046);
   --border: #1b2d40;
   --primary: #ffab5e;
   --primary-hover: #ffc187;

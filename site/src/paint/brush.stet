@@ -6,6 +6,17 @@ import ../rules/layout { Point }
 
 pub type Pen = CanvasRenderingContext2D
 
+// Sizes a canvas to `scale` pixels for each unit, and returns a pen that draws in those units.
+pub fn pen_for(canvas: HTMLCanvasElement, width: F64, height: F64, scale: F64) -> Pen? {
+  canvas.width = width * scale
+  canvas.height = height * scale
+  pen = try canvas.get_context("2d")
+  pen.scale(scale, scale)
+  pen.line_cap = :round
+  pen.line_join = :round
+  pen
+}
+
 pub data Color { red: u8, green: u8, blue: u8 }
 
 pub fn rgb(red: u8, green: u8, blue: u8) -> Color { Color { red, green, blue } }

@@ -90,7 +90,6 @@ fn paint_tube_worm(pen: Pen, vent: Point, edit rng: Rng) {
   side = between(edit rng, -1.0, 1.0)
   root = vent + Point { x: side * 50.0, y: 10.0 - 10.0 * side * side }
   tip = root + Point { x: side * 13.0, y: -between(edit rng, 14.0, 42.0) }
-  pen.line_cap = :round
   pen.line_width = 2.6
   pen.stroke_style = "hsl(35 22% {between(edit rng, 34.0, 56.0)}%)"
   brush.line(pen, root, tip)

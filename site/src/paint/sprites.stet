@@ -24,13 +24,8 @@ pub fn Sprite.stamp(self, pen: Pen) {
 fn sprite(left: F64, right: F64, half_height: F64, paint: fn(Pen)) -> Sprite {
   image = document.create_element("canvas")
   size = Point { x: left + right, y: 2.0 * half_height }
-  image.width = size.x * pixels_per_unit
-  image.height = size.y * pixels_per_unit
-  if image.get_context("2d") is some(pen) {
-    pen.scale(pixels_per_unit, pixels_per_unit)
+  if brush.pen_for(image, size.x, size.y, pixels_per_unit) is some(pen) {
     pen.translate(left, half_height)
-    pen.line_cap = :round
-    pen.line_join = :round
     paint(pen)
   }
 

@@ -37,3 +37,15 @@ pub fn glow_of(tab: BrowserTab, name: Str) -> TestColor {
   (x, y) = center_of(tab, name)
   tab.color_at(css(".crabs"), x, y + tab.bounding_box(crab_named(name)).height * 0.45)
 }
+
+// The color in a row of the traces. A row is 48 units tall, and its ribbon's middle is 29 down.
+pub fn trace_color(tab: BrowserTab, row: Int, ticks_ago: F64, down: F64 = 29.0) -> TestColor {
+  scale = tab.bounding_box(css(".ribbons")).width / 366.0
+  tab.color_at(css(".ribbons"), (362.0 - 3.0 * ticks_ago) * scale, (48.0 * F64(row) + down) * scale)
+}
+
+// Whether a row's ribbon went from yellow to blue exactly this many ticks ago.
+pub fn turns_blue(tab: BrowserTab, row: Int, ticks_ago: Int) -> Bool {
+  trace_color(tab, row, F64(ticks_ago) + 0.5) == TestColor { r: 255, g: 214, b: 70, a: 255 }
+    and trace_color(tab, row, F64(ticks_ago) - 0.5) == TestColor { r: 70, g: 175, b: 255, a: 255 }
+}

@@ -24,14 +24,8 @@ pub view Stage() {
   </div>
 }
 
-// Sizes the canvas for this screen, and returns a pen that draws in the layout's units.
 fn pen_for(canvas: HTMLCanvasElement) -> Pen? {
-  scale = window.device_pixel_ratio.clamp(1.25, 2.0)
-  canvas.width = layout.width * scale
-  canvas.height = layout.height * scale
-  pen = try canvas.get_context("2d")
-  pen.scale(scale, scale)
-  pen
+  brush.pen_for(canvas, layout.width, layout.height, window.device_pixel_ratio.clamp(1.25, 1.75))
 }
 
 fn paint_seabed(canvas: HTMLCanvasElement) {

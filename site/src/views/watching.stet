@@ -1,8 +1,10 @@
 // The panel for the first part of a round, in which the player looks for the leader.
 import icons { Icon }
+import ../paint/traces { Chart, Row }
 import ../rules/colony { CrabId }
 import ../rules/dive { Dive }
 import ../state/game
+import ./trace_list { TraceList }
 
 table advice(level: Dive) -> Str {
   :glow  => "Here each rhythm has a color, so see where each new color starts."
@@ -31,6 +33,8 @@ pub view Watching() {
 }
 
 view Suspect(crab: CrabId) {
+  live rows = game.compared.map(other => Row { crab: other, is_lit: game.current.is_lit(other) })
+
   <div class="actions">
     if not game.shown.dive.is_lit() {
       <button disabled={not game.current.can_place_lamp(crab)} on.click={game.place_lamp()}>
@@ -39,4 +43,9 @@ view Suspect(crab: CrabId) {
       </button>
     }
   </div>
+  <TraceList chart={Chart { rows: @rows }} label="{game.name_of(crab)} and its neighbors"/>
+  <small class="muted">
+    "These are the last ten seconds of each crab's claws. A color that starts further left started "
+    "sooner."
+  </small>
 }

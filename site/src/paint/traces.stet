@@ -1,0 +1,101 @@
+// Each crab's last ten seconds as a ribbon, with the present at the right. The ribbon's top edge
+// follows the left claw, and its bottom edge the right one.
+import browser
+import math { tau }
+import ../rules/colony { CrabId }
+import ../rules/dance { Dance, wrap }
+import ../rules/layout { Point }
+import ../rules/recording
+import ./brush { Pen }
+import ./colors
+
+pub const width = 366.0
+pub const row_height = 48.0
+
+// With this many ticks in view, each of a crab's hiccups shows exactly once.
+const window_ticks = recording.hiccup_period
+const tick_width = 3.0
+const right_edge = 362.0
+const left_edge = right_edge - F64(window_ticks) * tick_width
+const midline = 29.0
+const claw_reach = 15.0
+
+pub data Row { crab: CrabId, is_lit: Bool = true }
+pub data Chart { rows: List<Row>, shows_hiccups: Bool = false }
+
+pub fn Chart.height(self) -> F64 { F64(@rows.size) * row_height }
+
+pub fn paint(pen: Pen, chart: Chart, dances: [Dance], time: F64) {
+  pen.clear_rect(0, 0, width, chart.height())
+  pen.save()
+  pen.begin_path()
+  pen.rect(left_edge, 0, width - left_edge, chart.height())
+  pen.clip()
+  if chart.rows.first() is some(top) and top.is_lit {
+    paint_guides(pen, dances[top.crab], time, chart.height())
+  }
+
+  for row in chart.rows {
+    if row.is_lit {
+      paint_ribbon(pen, dances[row.crab], time)
+      if chart.shows_hiccups { paint_hiccups(pen, dances[row.crab], time) }
+    }
+
+    pen.translate(0, row_height)
+  }
+
+  pen.restore()
+}
+
+fn x_of(tick: Int, time: F64) -> F64 { right_edge - (time - F64(tick)) * tick_width }
+
+fn ticks_in_view(time: F64) -> List<Int> {
+  List.filled_by(window_ticks + 1, index => dance.tick_at(time) - window_ticks + index)
+}
+
+fn changes_in_view(poses: Dance, time: F64) -> List<Int> {
+  ticks_in_view(time).filter(tick => dance.is_change(poses, tick))
+}
+
+// A line drops from each of the top crab's changes of rhythm, to compare the others with.
+fn paint_guides(pen: Pen, poses: Dance, time: F64, height: F64) {
+  pen.stroke_style = "rgb(255 243 224 / 0.45)"
+  pen.line_width = 1
+  for tick in changes_in_view(poses, time) {
+    x = x_of(tick, time)
+    brush.line(pen, Point { x, y: 0.0 }, Point { x, y: height })
+  }
+}
+
+fn paint_ribbon(pen: Pen, poses: Dance, time: F64) {
+  now = dance.tick_at(time)
+  bounds = [now - window_ticks] + changes_in_view(poses, time) + [now]
+  for i in 1..bounds.size { paint_phrase(pen, poses, time, bounds[i - 1], bounds[i]) }
+}
+
+fn paint_phrase(pen: Pen, poses: Dance, time: F64, from: Int, to: Int) {
+  pen.begin_path()
+  for tick in from..=to {
+    pen.line_to(x_of(tick, time), midline - reach(poses[wrap(tick)].left))
+  }
+
+  for tick in reverse from..=to {
+    pen.line_to(x_of(tick, time), midline + reach(poses[wrap(tick)].right))
+  }
+
+  pen.fill_style = colors.of_rhythm(poses[wrap(from)].rhythm).css()
+  pen.fill()
+}
+
+fn reach(height: Int) -> F64 { 1.0 + claw_reach * F64(height) / 100.0 }
+
+fn paint_hiccups(pen: Pen, poses: Dance, time: F64) {
+  pen.stroke_style = "white"
+  pen.line_width = 1.4
+  for tick in ticks_in_view(time) {
+    if not poses[wrap(tick)].is_hiccup { continue }
+    pen.begin_path()
+    pen.arc(x_of(tick, time), 8, 2.8, 0, tau)
+    pen.stroke()
+  }
+}

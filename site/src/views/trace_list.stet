@@ -1,0 +1,40 @@
+// Some crabs' traces, one above another. Each row is a button that stands for its crab.
+import browser
+import ../paint/brush
+import ../paint/traces { Chart }
+import ../state/game
+import ../state/playback
+
+pub view TraceList(chart: Chart, label: Str) {
+  live wanted = (chart, playback.time)
+
+  fn animate(canvas: HTMLCanvasElement) {
+    pen = brush.pen_for(canvas, traces.width, chart.height(), 3.0) else return
+    loop {
+      painted = @wanted
+      traces.paint(pen, painted.0, game.shown.dances, painted.1)
+      await until @wanted != painted
+    }
+  }
+
+  <div class="traces" role="group" aria-label={label}>
+    <div class="rows">
+      for row in chart.rows key row.crab {
+        <button
+          class="plain trace"
+          aria-pressed={game.picked == row.crab}
+          on.click={game.point_at(row.crab)}
+        >
+          <strong>{game.name_of(row.crab)}</strong>
+          if not row.is_lit { <em>"in the dark"</em> }
+        </button>
+      }
+    </div>
+    <canvas
+      class="ribbons"
+      aria-hidden="true"
+      key={chart.rows.size}
+      on.mount={await animate(element)}
+    ></canvas>
+  </div>
+}
