@@ -7,19 +7,6 @@
   padding: 0 1rem 0.75rem;
 }
 
-header {
-  display: flex;
-  flex-wrap: wrap;
-  align-items: center;
-  gap: 0.5rem;
-  padding-block: 0.75rem;
-}
-
-h1 {
-  margin-inline-end: auto;
-  font-size: 1.75rem;
-}
-
 main {
   display: grid;
   grid-template-columns: minmax(0, 1fr) var(--panel-width);

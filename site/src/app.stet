@@ -1,28 +1,26 @@
-import ./rules/dive { Dive }
+import widgets/dialog
+import widgets/tooltips
 import ./state/game
+import ./views/header { Header }
+import ./views/linking { Linking }
 import ./views/stage { Stage }
 import ./views/transport { Transport }
 import ./views/watching { Watching }
 
 view Page() {
   <div class="page dark">
-    <header>
-      <h1>"Which Crab Started It"</h1>
-      <DivePicker/>
-    </header>
+    <Header/>
     <main>
       <section class="screen" aria-label="The colony"><Stage/><Transport/></section>
-      <section class="panel" aria-label="Your guesses" tabindex="-1"><Watching/></section>
+      <section class="panel" aria-label="Your guesses" tabindex="-1">
+        match game.current.phase {
+          :watching => <Watching/>
+          :linking(_) => <Linking question={game.current.questions[game.question_index]}/>
+          :revealed(_) => <h2>"{game.current.total() else 0} points"</h2>
+        }
+      </section>
     </main>
-  </div>
-}
-
-view DivePicker() {
-  <div class="segmented" role="group" aria-label="Dive">
-    for level in Dive.all {
-      <button aria-pressed={level == game.shown.dive} on.click={game.start(level)}>
-        {level.title}
-      </button>
-    }
+    <dialog.ConfirmDialog/>
+    <tooltips.Tooltips/>
   </div>
 }

@@ -1,24 +1,27 @@
 // One frame of the colony.
 import browser
+import ../rules/dance { Dance }
 import ../rules/layout { Layout }
-import ../rules/round { Round }
+import ./arrows { Arrow }
 import ./brush { Pen }
 import ./crab
 import ./sprites { Sprites }
 import ./water
 
-pub fn paint(pen: Pen, parts: Sprites, played: Round, arranged: Layout, time: F64) {
+pub data Look { is_lit: Bool, is_faded: Bool }
+
+// All that can differ from one frame to the next.
+pub data Frame { time: F64, arranged: Layout, looks: List<Look>, arrows: List<Arrow> }
+
+pub fn paint(pen: Pen, parts: Sprites, dances: [Dance], frame: Frame) {
   pen.clear_rect(0, 0, layout.width, layout.height)
-  water.paint(pen, time)
-  for id, place in arranged.places {
-    crab.paint(
-      pen,
-      parts,
-      played.puzzle.dances[id],
-      time,
-      place,
-      arranged.spacing,
-      played.is_lit(id),
-    )
+  water.paint(pen, frame.time)
+  for id, place in frame.arranged.places {
+    look = frame.looks[id]
+    pen.global_alpha = if look.is_faded { 0.3 } else { 1.0 }
+    crab.paint(pen, parts, dances[id], frame.time, place, frame.arranged.spacing, look.is_lit)
   }
+
+  pen.global_alpha = 1
+  for arrow in frame.arrows { arrows.paint(pen, arrow, frame.arranged) }
 }

@@ -23,6 +23,15 @@ pub fn Round.accused(self) -> CrabId? {
   }
 }
 
+// Whether the player would lose anything by leaving now.
+pub fn Round.is_under_way(self) -> Bool {
+  match @phase {
+    :watching => not @lamps.is_empty()
+    :linking(_) => true
+    :revealed(_) => false
+  }
+}
+
 pub fn Round.lamps_left(self) -> Size { @puzzle.dive.lamps - @lamps.size }
 
 // Whether a crab's color and its trace can be seen. The dark lasts only until the accusation.

@@ -9,12 +9,24 @@ import ./playback
 const seed_count = 1_000_000
 
 pub var current = round_in_address()
-pub var picked: CrabId? = none
+pub var question_index: Size = 0
+var picked: CrabId? = none
 
 pub live shown = @current.puzzle
 
-// The crab that the panel is about, followed by those that it's compared with.
-pub live compared: List<CrabId> = match @picked {
+live question = if @current.phase is :linking(_) {
+  some(@current.questions[@question_index])
+} else {
+  none
+}
+
+// The crab that the panel is about, and the one that the player has pointed at. They differ only
+// during a question.
+pub live subject: CrabId? = if @question is some(asked) { asked.crab } else { @picked }
+pub live chosen: CrabId? = if @question is some(asked) { asked.answer } else { @picked }
+
+// The crabs whose traces are shown.
+pub live compared: List<CrabId> = match @subject {
   some(crab) => [crab] + @shown.colony.neighbors_of(crab)
   none => []
 }
@@ -33,14 +45,32 @@ fn random_seed() -> u32 { u32(Random.below(seed_count)) }
 pub fn start(level: Dive) {
   @current = Round(Puzzle(level, random_seed()))
   @picked = none
+  @question_index = 0
   playback.start_over()
 
   // This keeps a reload from going back to the colony that a link named.
   router.replace("?dive={level.name}")
 }
 
-pub fn point_at(crab: CrabId) { @picked = crab }
+pub fn can_point_at(crab: CrabId) -> Bool {
+  asked = @question else return true
+  @shown.colony.are_neighbors(asked.crab, crab)
+}
+
+pub fn point_at(crab: CrabId) {
+  if @question is none { @picked = crab } else { _ = @current.answer(@question_index, crab) }
+}
 
 pub fn place_lamp() {
   if @picked is some(crab) { @current.place_lamp(crab) }
 }
+
+pub fn accuse() {
+  if @picked is some(crab) { @current.accuse(crab) }
+}
+
+pub fn show_question(index: Size) {
+  if index < @current.questions.size { @question_index = index }
+}
+
+pub fn finish() { @current.finish() }

@@ -49,3 +49,18 @@ pub fn turns_blue(tab: BrowserTab, row: Int, ticks_ago: Int) -> Bool {
   trace_color(tab, row, F64(ticks_ago) + 0.5) == TestColor { r: 255, g: 214, b: 70, a: 255 }
     and trace_color(tab, row, F64(ticks_ago) - 0.5) == TestColor { r: 70, g: 175, b: 255, a: 255 }
 }
+
+pub fn accuse(tab: BrowserTab, name: Str) {
+  tab.click(crab_named(name))
+  tab.click("Accuse {name}")
+}
+
+// The color where the head of an arrow from the model to the follower would be.
+pub fn color_between(tab: BrowserTab, model: Str, follower: Str) -> (Int, Int, Int) {
+  (from, to) = (center_of(tab, model), center_of(tab, follower))
+  spacing = tab.bounding_box(crab_named(follower)).width / 0.86
+  (across, down) = (from.0 - to.0, from.1 - to.1)
+  back = (0.18 * spacing + 7.0) / across.hypot(down)
+  color = tab.color_at(css(".crabs"), to.0 + across * back, to.1 + down * back + 0.09 * spacing)
+  (color.r, color.g, color.b)
+}

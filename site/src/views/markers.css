@@ -13,6 +13,8 @@
 }
 
 .marker:enabled { cursor: pointer }
+.marker:disabled { cursor: default }
+.subject { box-shadow: 0 0 0 2px var(--primary) }
 .marker[aria-pressed="true"] { box-shadow: 0 0 0 2px #fff3e0, 0 0 18px rgb(255 243 224 / 0.35) }
 
 .name {
@@ -32,8 +34,22 @@
   pointer-events: none;
 }
 
-.named .name, .marker:focus-visible .name { opacity: 1 }
+.subject .name { background: var(--primary); color: #1a1208 }
+.named .name, .marker:has(.flag) .name, .marker:focus-visible .name { opacity: 1 }
 .marker[aria-pressed="true"] .name { background: #fff3e0; color: #1a1208 }
+
+.flag {
+  position: absolute;
+  display: grid;
+  place-items: center;
+  width: max(1rem, 26%);
+  aspect-ratio: 1;
+  border-radius: 50%;
+  color: #1a1208;
+}
+
+.flag :global(svg) { width: 66%; height: 66% }
+.accused { top: 0; right: 0; rotate: -135deg; background: #fff3e0 }
 
 @media (hover: hover) {
   .marker[aria-pressed="false"]:enabled:hover { box-shadow: 0 0 0 1.5px rgb(255 243 224 / 0.45) }

@@ -1,4 +1,5 @@
 // A button lies over each crab, so that it can be reached by a pointer, a key or a screen reader.
+import icons { Icon }
 import ../rules/colony { CrabId }
 import ../rules/layout { Layout, Point }
 import ../state/game
@@ -17,12 +18,19 @@ view Marker(crab: CrabId, place: Point, size: F64) {
   <button
     class="plain marker"
     class.named={game.compared.has(crab)}
-    aria-pressed={game.picked == crab}
+    class.subject={game.subject == crab}
+    aria-pressed={game.chosen == crab}
+    disabled={not game.can_point_at(crab)}
     style.left="{100.0 * place.x / layout.width}%"
     style.top="{100.0 * place.y / layout.height}%"
     style.width="{86.0 * size / layout.width}%"
     on.click={game.point_at(crab)}
   >
     <span class="name">{game.name_of(crab)}</span>
+    if game.current.accused() == crab {
+      <span class="flag accused" role="img" aria-label="whom you accused">
+        <Icon name={icons.pointer}/>
+      </span>
+    }
   </button>
 }

@@ -1,7 +1,8 @@
 // The picture of the colony.
 import browser
+import ../paint/arrows
 import ../paint/brush { Pen }
-import ../paint/scene
+import ../paint/scene { Frame, Look }
 import ../paint/seabed
 import ../paint/sprites { Sprites }
 import ../rules/layout
@@ -10,6 +11,14 @@ import ../state/playback
 import ./markers { Markers }
 
 live arranged = layout.on_seafloor(game.shown)
+
+live looks = List.filled_by(game.shown.colony.size(), crab => Look {
+  is_lit: game.current.is_lit(crab),
+  is_faded: not game.can_point_at(crab) and game.subject != crab,
+})
+
+live links = arrows.of_guesses(game.current)
+live frame = Frame { time: playback.time, arranged: @arranged, looks: @looks, arrows: @links }
 
 pub view Stage() {
   <div class="stage" key={"{game.shown.dive.name} {game.shown.seed}"}>
@@ -37,7 +46,8 @@ fn animate(canvas: HTMLCanvasElement) {
   pen = pen_for(canvas) else return
   parts = Sprites()
   loop {
-    scene.paint(pen, parts, game.current, @arranged, playback.time)
-    _ = await Window.next_frame()
+    painted = @frame
+    scene.paint(pen, parts, game.shown.dances, painted)
+    await until @frame != painted
   }
 }

@@ -19,6 +19,7 @@
   line-height: 1.2;
 }
 
+.trace:disabled { background: #2b2119; color: var(--primary); opacity: 1; cursor: default }
 .trace:enabled:hover { background: var(--secondary) }
 .trace[aria-pressed="true"] { box-shadow: inset 0 0 0 1.5px #fff3e0 }
 .trace em { position: absolute; inset: 0; align-content: center; text-align: center; color: var(--muted-foreground) }

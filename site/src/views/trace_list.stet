@@ -22,7 +22,8 @@ pub view TraceList(chart: Chart, label: Str) {
       for row in chart.rows key row.crab {
         <button
           class="plain trace"
-          aria-pressed={game.picked == row.crab}
+          aria-pressed={game.chosen == row.crab}
+          disabled={not game.can_point_at(row.crab)}
           on.click={game.point_at(row.crab)}
         >
           <strong>{game.name_of(row.crab)}</strong>

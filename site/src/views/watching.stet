@@ -21,7 +21,7 @@ pub view Watching() {
     "One of these {game.shown.colony.size()} crabs is making up the dance. Each of the others "
     "copies a neighbor, a moment late. {advice(game.shown.dive)}"
   </p>
-  if game.picked is some(crab) {
+  if game.subject is some(crab) {
     <Suspect crab={crab}/>
   } else {
     <div class="invitation">
@@ -42,6 +42,7 @@ view Suspect(crab: CrabId) {
         "Put a lamp here ({game.current.lamps_left()} left)"
       </button>
     }
+    <button class="primary" on.click={game.accuse()}>"Accuse {game.name_of(crab)}"</button>
   </div>
   <TraceList chart={Chart { rows: @rows }} label="{game.name_of(crab)} and its neighbors"/>
   <small class="muted">

@@ -1,0 +1,47 @@
+import icons { Icon }
+import widgets/dialog
+import ../rules/dive { Dive }
+import ../state/game
+
+pub view Header() {
+  <header>
+    <h1>"Which Crab Started It"</h1>
+    <div class="segmented" role="group" aria-label="Dive">
+      for level in Dive.all {
+        <button
+          aria-pressed={level == game.shown.dive}
+          data-tip={describe(level)}
+          on.click={if level != game.shown.dive { await start(level) }}
+        >
+          {level.title}
+        </button>
+      }
+    </div>
+    <button
+      class="ghost icon"
+      aria-label="New colony"
+      data-tip="New colony"
+      on.click={await start(game.shown.dive)}
+    >
+      <Icon name={icons.shuffle}/>
+    </button>
+  </header>
+}
+
+fn describe(level: Dive) -> Text {
+  light = if level.is_lit() { "all lit" } else { level.lamps.with_noun("lamp", "lamps") }
+  "{level.ground().spots.size} crabs, {light}"
+}
+
+fn start(level: Dive) {
+  detail = "Your guesses so far won't be scored."
+  if not game.current.is_under_way()
+      or await dialog.confirm(
+        "Leave this colony?",
+        detail: detail,
+        accept: "Leave",
+        decline: "Stay",
+      ) {
+    game.start(level)
+  }
+}

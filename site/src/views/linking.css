@@ -1,0 +1,1 @@
+.segmented button { width: 2.25rem; padding-inline: 0 }
