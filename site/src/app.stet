@@ -3,6 +3,7 @@ import widgets/tooltips
 import ./state/game
 import ./views/header { Header }
 import ./views/linking { Linking }
+import ./views/results { Results }
 import ./views/stage { Stage }
 import ./views/transport { Transport }
 import ./views/watching { Watching }
@@ -16,7 +17,7 @@ view Page() {
         match game.current.phase {
           :watching => <Watching/>
           :linking(_) => <Linking question={game.current.questions[game.question_index]}/>
-          :revealed(_) => <h2>"{game.current.total() else 0} points"</h2>
+          :revealed(accused) => <Results accused={accused}/>
         }
       </section>
     </main>

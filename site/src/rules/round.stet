@@ -89,5 +89,5 @@ pub fn Round.finish(edit self) {
 // There's no score until the reveal.
 pub fn Round.total(self) -> Int? {
   :revealed(accused) = @phase else return none
-  score.for_accusation(@puzzle.colony, accused) + score.for_answers(@puzzle.colony, @questions)
+  score.total(@puzzle.colony, accused, @questions)
 }

@@ -42,3 +42,14 @@ pub fn for_answer(crabs: Colony, question: Question) -> Int {
 pub fn for_answers(crabs: Colony, questions: [Question]) -> Int {
   questions.sum(question => for_answer(crabs, question))
 }
+
+pub fn total(crabs: Colony, accused: CrabId, questions: [Question]) -> Int {
+  require accused < crabs.size() and questions.size == question_count
+  claim 0 < result <= 100
+  claim (result == 100)
+    == (accused == leader and every question in questions {
+      question.answer is not none and question.answer == crabs.crabs[question.crab].link?.model
+    })
+
+  for_accusation(crabs, accused) + for_answers(crabs, questions)
+}

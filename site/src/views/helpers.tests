@@ -64,3 +64,14 @@ pub fn color_between(tab: BrowserTab, model: Str, follower: Str) -> (Int, Int, I
   color = tab.color_at(css(".crabs"), to.0 + across * back, to.1 + down * back + 0.09 * spacing)
   (color.r, color.g, color.b)
 }
+
+// Plays a whole round, as far as the reveal.
+pub fn play(tab: BrowserTab, accused: Str, answers: [Str]) {
+  accuse(tab, accused)
+  for index, name in answers {
+    if index > 0 { tab.click("Next crab") }
+    tab.click(crab_named(name))
+  }
+
+  tab.click("Reveal")
+}

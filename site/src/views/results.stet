@@ -1,0 +1,40 @@
+// The panel for the end of a round.
+import icons { Icon }
+import ../rules/colony { CrabId, leader }
+import ../rules/dive { Dive }
+import ../rules/score
+import ../state/game
+import ./scorecard { Scorecard }
+
+pub view Results(accused: CrabId) {
+  <div class="heading">
+    <hgroup>
+      <p class="step">"Step 3 of 3"</p>
+      <h2>"{game.name_of(leader)} started it!"</h2>
+    </hgroup>
+    if game.current.total() is some(total) {
+      <p class="total"><strong>{total}</strong> " of 100"</p>
+    }
+  </div>
+  <p class="verdict" role="status">"{accusation_verdict(accused)} {links_verdict()}"</p>
+  <div class="details"><Scorecard accused={accused}/></div>
+  <div class="actions">
+    <button class="primary" on.click={game.start(game.shown.dive)}>"Play again"</button>
+    if Dive.all.get(Int(game.shown.dive) + 1) is some(deeper) {
+      <button on.click={game.start(deeper)}><Icon name={icons.arrow_down}/>"Dive deeper"</button>
+    }
+  </div>
+}
+
+fn accusation_verdict(accused: CrabId) -> Text {
+  points = score.for_accusation(game.shown.colony, accused)
+  if accused == leader { return "You found the leader, for {points} points." }
+  links = game.shown.colony.depth(accused).with_noun("link", "links")
+  "You accused {game.name_of(accused)}, who is {links} from the leader, for {points} points."
+}
+
+fn links_verdict() -> Text {
+  points = score.for_answers(game.shown.colony, game.current.questions)
+  right = points / score.link_credit
+  "You got {right} of {game.current.questions.size} links right, for {points} points."
+}

@@ -1,0 +1,49 @@
+import test_tabs { css }
+import ./helpers { accuse, open_colony, play }
+
+with test_tabs
+
+test "a perfect round scores 100" {
+  tab = open_colony()
+  play(tab, "Lint", ["Lint", "Fern", "Rita", "Kiwa", "Echo"])
+  expect tab.texts(css("h2")) == ["Lint started it!"]
+  expect tab.texts(css(".total")) == ["100 of 100"]
+  expect tab.texts(css(".verdict"))
+    == ["You found the leader, for 50 points. You got 5 of 5 links right, for 50 points."]
+}
+
+test "a crab that sits beside the leader, but is two links from it, earns 20" {
+  tab = open_colony()
+  play(tab, "Tuft", ["Lint", "Rita", "Rita", "Tuft", "Echo"])
+  expect tab.texts(css(".total")) == ["50 of 100"]
+  expect tab.has_text(css(".verdict"), "Tuft, who is 2 links from the leader, for 20 points.")
+  expect tab.has_text(css(".verdict"), "You got 3 of 5 links right, for 30 points.")
+  expect tab.texts(css(".ladder strong")) == ["50", "30", "20", "10", "5", "2"]
+  expect tab.texts(css(".ladder [aria-current=true]")) == ["20 2 links"]
+  expect tab.texts(css("tbody tr")) == [
+    "Fern Lint Lint 10", "Otto Rita Fern 0", "Zed Rita Rita 10", "Clem Tuft Kiwa 0",
+    "Ned Echo Echo 10",
+  ]
+}
+
+test "the worst guess still earns something, and skipped questions earn nothing" {
+  tab = open_colony()
+  accuse(tab, "Dune")
+  tab.click("Question 5")
+  tab.click("Reveal")
+  tab.click("Reveal anyway")
+  expect tab.texts(css(".total")) == ["2 of 100"]
+  expect tab.texts(css(".ladder [aria-current=true]")) == ["2 5 or more"]
+  expect tab.count(css("tbody tr"), showing: "no guess") == 5
+}
+
+test "the next round starts afresh" {
+  tab = open_colony()
+  play(tab, "Lint", ["Lint", "Fern", "Rita", "Kiwa", "Echo"])
+  tab.click("Dive deeper")
+  expect tab.count(css(".marker")) == 36 and tab.count(css(".flag")) == 0
+  expect tab.is_visible("Pick the crab that changes first") and tab.is_visible("Pause")
+  expect tab.address() == "/?dive=gloom"
+  accuse(tab, tab.texts(css(".marker"))[0])
+  expect tab.attribute("Question 1", "aria-pressed") == "true"
+}
