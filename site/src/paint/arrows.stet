@@ -1,35 +1,60 @@
 // An arrow runs the way that the moves do, from a model to the crab that copies it.
 import browser
-import ../rules/colony { CrabId }
+import ../rules/colony { Colony, CrabId }
 import ../rules/layout { Layout, Point }
 import ../rules/round { Round }
 import ./brush { Pen }
 
-pub table Kind | color: Str {
-  guess        | "#fff3e0"
+const ink = "#07111c"
+
+pub table Kind | color: Str | thickness: F64 {
+  guess        | "#fff3e0"  | 3.2
+  mistake      | "#ff5d6c"  | 2.2
+  link         | "#a9c6d9"  | 2.2
+  picked_link  | "#ffab5e"  | 4.2
 }
 
-pub data Arrow { model: CrabId, follower: CrabId, kind: Kind }
+// `drawn` is the share of the arrow's length that shows.
+pub data Arrow { model: CrabId, follower: CrabId, kind: Kind, delay: Int? = none, drawn: F64 = 1.0 }
 
 pub fn of_guesses(played: Round) -> List<Arrow> {
-  played.questions.filter_map(question => question.answer.map(model => Arrow {
-    model,
-    follower: question.crab,
-    kind: :guess,
-  }))
+  played.questions.filter_map(question => {
+    some(Arrow { model: try question.answer, follower: question.crab, kind: :guess })
+  })
+}
+
+pub fn of_mistakes(played: Round) -> List<Arrow> {
+  of_guesses(played)
+    .filter(arrow => played.puzzle.colony.model_of(arrow.follower) != arrow.model)
+    .map(arrow => Arrow { ..arrow, kind: :mistake })
+}
+
+// As `growth` goes from 0 to 1, the tree spreads from the leader just as a move does.
+pub fn of_tree(crabs: Colony, picked: [CrabId], growth: F64) -> List<Arrow> {
+  lags = List.filled_by(crabs.size(), id => crabs.lag(id))
+  reached = growth * F64(lags.max() else 0)
+  var found = List<Arrow>()
+  for follower, crab in crabs.crabs {
+    link = crab.link else continue
+    drawn = min((reached - F64(lags[link.model])) / F64(link.delay), 1.0)
+    kind = if picked.has(follower) { Kind.picked_link } else { Kind.link }
+    if drawn > 0.0 {
+      found.push(Arrow { model: link.model, follower, kind, delay: link.delay, drawn })
+    }
+  }
+
+  found
 }
 
 pub fn paint(pen: Pen, arrow: Arrow, arranged: Layout) {
   (from, to) = ends(arrow, arranged)
-  pen.stroke_style = arrow.kind.color
-  pen.fill_style = arrow.kind.color
-  pen.line_width = 3.2
   along = (to - from) / max(from.distance_to(to), 1.0)
-  neck = to - along * 11.0
-  across = Point { x: -along.y, y: along.x } * 6.5
-  brush.line(pen, from, neck)
-  brush.path(pen, [to, neck + across, neck - across])
-  pen.fill()
+  tip = from.toward(to, arrow.drawn)
+  paint_shaft(pen, arrow.kind, from, tip - along * 11.0)
+  paint_head(pen, arrow.kind, tip, along)
+  if arrow.delay is some(delay) and arrow.drawn > 0.6 {
+    paint_delay(pen, arrow.kind, from.toward(to - along * 11.0, 0.5), delay)
+  }
 }
 
 // An arrow stops short of both shells, which sit a little below their crabs' places.
@@ -38,4 +63,36 @@ fn ends(arrow: Arrow, arranged: Layout) -> (Point, Point) {
   (from, to) = (arranged.places[arrow.model] + drop, arranged.places[arrow.follower] + drop)
   gap = arranged.spacing * 0.18 / max(from.distance_to(to), arranged.spacing * 0.4)
   (from.toward(to, gap), to.toward(from, gap))
+}
+
+fn paint_shaft(pen: Pen, kind: Kind, from: Point, to: Point) {
+  pen.save()
+  if kind == :mistake { pen.set_line_dash([3, 7]) }
+  for (color, thickness) in [(ink, kind.thickness + 3.0), (kind.color, kind.thickness)] {
+    pen.stroke_style = color
+    pen.line_width = thickness
+    brush.line(pen, from, to)
+  }
+
+  pen.restore()
+}
+
+fn paint_head(pen: Pen, kind: Kind, tip: Point, along: Point) {
+  neck = tip - along * 12.0
+  across = Point { x: -along.y, y: along.x } * (3.5 + kind.thickness)
+  brush.path(pen, [neck + across, tip, neck - across])
+  pen.stroke_style = ink
+  pen.line_width = 3
+  pen.stroke()
+  pen.fill_style = kind.color
+  pen.fill()
+}
+
+fn paint_delay(pen: Pen, kind: Kind, center: Point, delay: Int) {
+  pen.fill_style = kind.color
+  brush.dot(pen, center, 8.5)
+  pen.fill_style = ink
+  pen.font = "bold 13px system-ui, sans-serif"
+  pen.text_align = :center
+  pen.fill_text("{delay}", center.x, center.y + 4.6)
 }

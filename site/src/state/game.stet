@@ -1,6 +1,6 @@
 // The round that's being played, and what the player is looking at in it.
 import router
-import ../rules/colony { CrabId }
+import ../rules/colony { CrabId, leader }
 import ../rules/dive { Dive }
 import ../rules/puzzle { Puzzle }
 import ../rules/round { Round }
@@ -13,6 +13,7 @@ pub var question_index: Size = 0
 var picked: CrabId? = none
 
 pub live shown = @current.puzzle
+pub live is_revealed = @current.phase is :revealed(_)
 
 live question = if @current.phase is :linking(_) {
   some(@current.questions[@question_index])
@@ -27,7 +28,9 @@ pub live chosen: CrabId? = if @question is some(asked) { asked.answer } else { @
 
 // The crabs whose traces are shown.
 pub live compared: List<CrabId> = match @subject {
-  some(crab) => [crab] + @shown.colony.neighbors_of(crab)
+  some(crab) if not @is_revealed => [crab] + @shown.colony.neighbors_of(crab)
+  some(crab) if crab == leader => [crab] + @shown.colony.followers_of(crab)
+  some(crab) => @shown.colony.chain_to(crab)
   none => []
 }
 
@@ -73,4 +76,10 @@ pub fn show_question(index: Size) {
   if index < @current.questions.size { @question_index = index }
 }
 
-pub fn finish() { @current.finish() }
+// The reveal opens on the chain from the leader to the accused. A right guess has no such chain, so
+// it gets that of the last crab that was asked about.
+pub fn finish() {
+  :linking(accused) = @current.phase else return
+  @picked = if accused == leader { @current.questions.last()?.crab } else { accused }
+  @current.finish()
+}

@@ -40,6 +40,8 @@
 
 .flag {
   position: absolute;
+  left: 50%;
+  translate: -50%;
   display: grid;
   place-items: center;
   width: max(1rem, 26%);
@@ -49,7 +51,8 @@
 }
 
 .flag :global(svg) { width: 66%; height: 66% }
-.accused { top: 0; right: 0; rotate: -135deg; background: #fff3e0 }
+.crown { bottom: 56%; background: #ffd646; box-shadow: 0 0 16px #ffd646 }
+.accused { bottom: 86%; rotate: 180deg; background: #fff3e0 }
 
 @media (hover: hover) {
   .marker[aria-pressed="false"]:enabled:hover { box-shadow: 0 0 0 1.5px rgb(255 243 224 / 0.45) }

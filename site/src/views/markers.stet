@@ -1,6 +1,6 @@
 // A button lies over each crab, so that it can be reached by a pointer, a key or a screen reader.
 import icons { Icon }
-import ../rules/colony { CrabId }
+import ../rules/colony { CrabId, leader }
 import ../rules/layout { Layout, Point }
 import ../state/game
 
@@ -31,6 +31,9 @@ view Marker(crab: CrabId, place: Point, size: F64) {
       <span class="flag accused" role="img" aria-label="whom you accused">
         <Icon name={icons.pointer}/>
       </span>
+    }
+    if game.is_revealed and crab == leader {
+      <span class="flag crown" role="img" aria-label="the leader"><Icon name={icons.crown}/></span>
     }
   </button>
 }

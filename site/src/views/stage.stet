@@ -8,6 +8,7 @@ import ../paint/sprites { Sprites }
 import ../rules/layout
 import ../state/game
 import ../state/playback
+import ../state/finale
 import ./markers { Markers }
 
 live arranged = layout.on_seafloor(game.shown)
@@ -17,7 +18,12 @@ live looks = List.filled_by(game.shown.colony.size(), crab => Look {
   is_faded: not game.can_point_at(crab) and game.subject != crab,
 })
 
-live links = arrows.of_guesses(game.current)
+live links = if game.is_revealed {
+  arrows.of_mistakes(game.current) + arrows.of_tree(game.shown.colony, game.compared, finale.growth)
+} else {
+  arrows.of_guesses(game.current)
+}
+
 live frame = Frame { time: playback.time, arranged: @arranged, looks: @looks, arrows: @links }
 
 pub view Stage() {

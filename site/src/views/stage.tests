@@ -1,7 +1,11 @@
-import test_tabs { BrowserTab, css, open_tab }
-import ./helpers { center_of, crab_named, glow_of, next_frames, open_colony }
+import test_tabs { BrowserTab, css, open_tab, wait }
+import ./helpers { center_of, color_between, crab_named, glow_of, next_frames, open_colony, play }
 
 with test_tabs
+
+const amber = (255, 171, 94)
+const gray = (169, 198, 217)
+const red = (255, 93, 108)
 
 fn blue_crabs(tab: BrowserTab) -> List<Text> {
   next_frames()
@@ -63,4 +67,19 @@ test "a lamp lights a crab and its neighbors, and there are only three" {
 test "a broken link opens the first dive" {
   tab = open_tab(each("/?dive=trench&colony=x", "/?colony=-1", "/?colony=99999999999999999999"))
   expect tab.count(css(".marker")) == 24
+}
+
+test "the reveal draws the tree, the chain to the accused and the wrong guesses" {
+  tab = open_colony()
+  expect color_between(tab, "Wisp", "Suki") != gray and tab.count(css(".crown")) == 0
+  play(tab, "Tuft", ["Lint", "Rita", "Rita", "Kiwa", "Echo"])
+  wait(3s)
+  expect tab.texts(css(".marker:has(.crown)")) == ["Lint"]
+  expect color_between(tab, "Lint", "Fern") == amber and color_between(tab, "Fern", "Tuft") == amber
+  expect color_between(tab, "Wisp", "Suki") == gray and color_between(tab, "Fuzz", "Dune") == gray
+  expect color_between(tab, "Rita", "Otto") == red and color_between(tab, "Fern", "Otto") == gray
+  expect color_between(tab, "Lint", "Tuft") != amber and color_between(tab, "Lint", "Tuft") != gray
+
+  tab.click(crab_named("Cleo"))
+  expect color_between(tab, "Wisp", "Suki") == amber and color_between(tab, "Fern", "Tuft") == gray
 }
