@@ -8,7 +8,7 @@ import ./crab
 import ./sprites { Sprites }
 import ./water
 
-pub data Look { is_lit: Bool, is_faded: Bool }
+pub data Look { is_lit: Bool, is_faded: Bool, head_start: F64 }
 
 // All that can differ from one frame to the next.
 pub data Frame { time: F64, arranged: Layout, looks: List<Look>, arrows: List<Arrow> }
@@ -19,7 +19,8 @@ pub fn paint(pen: Pen, parts: Sprites, dances: [Dance], frame: Frame) {
   for id, place in frame.arranged.places {
     look = frame.looks[id]
     pen.global_alpha = if look.is_faded { 0.3 } else { 1.0 }
-    crab.paint(pen, parts, dances[id], frame.time, place, frame.arranged.spacing, look.is_lit)
+    time = frame.time + look.head_start
+    crab.paint(pen, parts, dances[id], time, place, frame.arranged.spacing, look.is_lit)
   }
 
   pen.global_alpha = 1

@@ -20,7 +20,8 @@ const left_edge = right_edge - F64(window_ticks) * tick_width
 const midline = 29.0
 const claw_reach = 15.0
 
-pub data Row { crab: CrabId, is_lit: Bool = true }
+// A row with a head start is drawn that many ticks into its future.
+pub data Row { crab: CrabId, is_lit: Bool = true, delay: Int? = none, head_start: F64 = 0.0 }
 pub data Chart { rows: List<Row>, shows_hiccups: Bool = false }
 
 pub fn Chart.height(self) -> F64 { F64(@rows.size) * row_height }
@@ -37,8 +38,12 @@ pub fn paint(pen: Pen, chart: Chart, dances: [Dance], time: F64) {
 
   for row in chart.rows {
     if row.is_lit {
-      paint_ribbon(pen, dances[row.crab], time)
-      if chart.shows_hiccups { paint_hiccups(pen, dances[row.crab], time) }
+      (poses, own_time) = (dances[row.crab], time + row.head_start)
+      paint_ribbon(pen, poses, own_time)
+      if chart.shows_hiccups { paint_hiccups(pen, poses, own_time) }
+      if row.delay is some(delay) and row.head_start == 0.0 {
+        paint_delays(pen, poses, time, delay)
+      }
     }
 
     pen.translate(0, row_height)
@@ -97,5 +102,18 @@ fn paint_hiccups(pen: Pen, poses: Dance, time: F64) {
     pen.begin_path()
     pen.arc(x_of(tick, time), 8, 2.8, 0, tau)
     pen.stroke()
+  }
+}
+
+// A bar runs from each of the model's changes of rhythm to the follower's.
+fn paint_delays(pen: Pen, poses: Dance, time: F64, delay: Int) {
+  pen.fill_style = "#fff3e0"
+  pen.font = "bold 11px system-ui, sans-serif"
+  for tick in changes_in_view(poses, time) {
+    (from, to) = (x_of(tick - delay, time), x_of(tick, time))
+    pen.fill_rect(from, 5.5, to - from, 3.5)
+    pen.fill_rect(from, -6, 1, 12)
+    pen.fill_rect(to - 1.0, 6, 1, midline - 6.0)
+    pen.fill_text("+{delay}", to + 4.0, 11)
   }
 }

@@ -1,15 +1,39 @@
 // The reveal's animations. Each is a share that runs from 0 to 1.
+import ../rules/colony { CrabId }
 import ./game
 import ./playback
 
 // How much of the tree has been drawn.
 pub var growth = 0.0
 
-task grow_tree {
-  restart on game.is_revealed
+// Lining up plays each crab ahead by its lag, so that the whole colony dances as one.
+pub var is_lined_up = false
+var alignment = 0.0
+
+pub fn set_lined_up(is_on: Bool) { @is_lined_up = is_on }
+
+pub fn head_start(crab: CrabId) -> F64 { @alignment * F64(game.shown.colony.lag(crab)) }
+
+// A new round drops the reveal at once, since gliding back would show the new colony's answers.
+task clear {
+  run while not game.is_revealed
 
   @growth = 0.0
-  if game.is_revealed { await glide(0.0, 1.0, 2500.0, share => @growth = share) }
+  @is_lined_up = false
+  @alignment = 0.0
+}
+
+task line_up {
+  run while game.is_revealed
+  restart on @is_lined_up
+
+  await glide(@alignment, if @is_lined_up { 1.0 } else { 0.0 }, 1200.0, share => @alignment = share)
+}
+
+task grow_tree {
+  run while game.is_revealed
+
+  await glide(0.0, 1.0, 2500.0, share => @growth = share)
 }
 
 // Eases from one number to another, and calls `set` in each frame.

@@ -8,5 +8,7 @@
   flex-direction: column;
   gap: 0.625rem;
   min-height: 0;
+  margin: 0;
+  padding: 0;
   overflow-y: auto;
 }

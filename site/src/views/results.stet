@@ -1,12 +1,21 @@
 // The panel for the end of a round.
 import icons { Icon }
+import widgets/tabs
 import ../rules/colony { CrabId, leader }
 import ../rules/dive { Dive }
 import ../rules/score
 import ../state/game
+import ./lineup { Lineup }
 import ./scorecard { Scorecard }
 
+table Detail | title: Str {
+  claws      | "Claws"
+  points     | "Points"
+}
+
 pub view Results(accused: CrabId) {
+  var detail = Detail.claws
+
   <div class="heading">
     <hgroup>
       <p class="step">"Step 3 of 3"</p>
@@ -17,7 +26,21 @@ pub view Results(accused: CrabId) {
     }
   </div>
   <p class="verdict" role="status">"{accusation_verdict(accused)} {links_verdict()}"</p>
-  <div class="details"><Scorecard accused={accused}/></div>
+  <tabs.Tabs
+    id="details"
+    aria-label="Details"
+    items={Detail.all}
+    selected={@detail}
+    on.select={@detail = value}
+  >
+    view label(item) { {item.title} }
+  </tabs.Tabs>
+  <tabs.Panel id="details" class="details">
+    match @detail {
+      :claws => <Lineup crab={game.subject else leader}/>
+      :points => <Scorecard accused={accused}/>
+    }
+  </tabs.Panel>
   <div class="actions">
     <button class="primary" on.click={game.start(game.shown.dive)}>"Play again"</button>
     if Dive.all.get(Int(game.shown.dive) + 1) is some(deeper) {

@@ -18,6 +18,7 @@ test "a crab that sits beside the leader, but is two links from it, earns 20" {
   expect tab.texts(css(".total")) == ["50 of 100"]
   expect tab.has_text(css(".verdict"), "Tuft, who is 2 links from the leader, for 20 points.")
   expect tab.has_text(css(".verdict"), "You got 3 of 5 links right, for 30 points.")
+  tab.click("Points")
   expect tab.texts(css(".ladder strong")) == ["50", "30", "20", "10", "5", "2"]
   expect tab.texts(css(".ladder [aria-current=true]")) == ["20 2 links"]
   expect tab.texts(css("tbody tr")) == [
@@ -33,6 +34,7 @@ test "the worst guess still earns something, and skipped questions earn nothing"
   tab.click("Reveal")
   tab.click("Reveal anyway")
   expect tab.texts(css(".total")) == ["2 of 100"]
+  tab.click("Points")
   expect tab.texts(css(".ladder [aria-current=true]")) == ["2 5 or more"]
   expect tab.count(css("tbody tr"), showing: "no guess") == 5
 }

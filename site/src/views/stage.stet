@@ -16,6 +16,7 @@ live arranged = layout.on_seafloor(game.shown)
 live looks = List.filled_by(game.shown.colony.size(), crab => Look {
   is_lit: game.current.is_lit(crab),
   is_faded: not game.can_point_at(crab) and game.subject != crab,
+  head_start: finale.head_start(crab),
 })
 
 live links = if game.is_revealed {

@@ -22,4 +22,5 @@
 .trace:disabled { background: #2b2119; color: var(--primary); opacity: 1; cursor: default }
 .trace:enabled:hover { background: var(--secondary) }
 .trace[aria-pressed="true"] { box-shadow: inset 0 0 0 1.5px #fff3e0 }
+.trace small { color: var(--muted-foreground); font-size: 0.6875rem }
 .trace em { position: absolute; inset: 0; align-content: center; text-align: center; color: var(--muted-foreground) }

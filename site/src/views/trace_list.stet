@@ -9,7 +9,8 @@ pub view TraceList(chart: Chart, label: Str) {
   live wanted = (chart, playback.time)
 
   fn animate(canvas: HTMLCanvasElement) {
-    pen = brush.pen_for(canvas, traces.width, chart.height(), 3.0) else return
+    scale = window.device_pixel_ratio.clamp(2.0, 3.0)
+    pen = brush.pen_for(canvas, traces.width, chart.height(), scale) else return
     loop {
       painted = @wanted
       traces.paint(pen, painted.0, game.shown.dances, painted.1)
@@ -27,6 +28,7 @@ pub view TraceList(chart: Chart, label: Str) {
           on.click={game.point_at(row.crab)}
         >
           <strong>{game.name_of(row.crab)}</strong>
+          if row.delay is some(delay) { <small>{delay.with_noun("tick", "ticks")}</small> }
           if not row.is_lit { <em>"in the dark"</em> }
         </button>
       }
