@@ -6,6 +6,7 @@ import ../rules/round { Round }
 import ./brush { Pen }
 
 const ink = "#07111c"
+const head_length = 12.0
 
 pub table Kind | color: Str | thickness: F64 {
   guess        | "#fff3e0"  | 3.2
@@ -46,16 +47,25 @@ pub fn of_tree(crabs: Colony, picked: [CrabId], growth: F64) -> List<Arrow> {
   found
 }
 
-pub fn paint(pen: Pen, arrow: Arrow, arranged: Layout) {
-  (from, to) = ends(arrow, arranged)
-  along = (to - from) / max(from.distance_to(to), 1.0)
-  tip = from.toward(to, arrow.drawn)
-  paint_shaft(pen, arrow.kind, from, tip - along * 11.0)
-  paint_head(pen, arrow.kind, tip, along)
-  if arrow.delay is some(delay) and arrow.drawn > 0.6 {
-    paint_delay(pen, arrow.kind, from.toward(to - along * 11.0, 0.5), delay)
+// The delays go on last, so that no arrow crosses one out.
+pub fn paint(pen: Pen, all: [Arrow], arranged: Layout) {
+  for arrow in all {
+    (from, to) = ends(arrow, arranged)
+    (tip, along) = (from.toward(to, arrow.drawn), direction(from, to))
+    paint_shaft(pen, arrow.kind, from, tip - along * head_length)
+    paint_head(pen, arrow.kind, tip, along)
+  }
+
+  for arrow in all {
+    delay = arrow.delay else continue
+    (from, to) = ends(arrow, arranged)
+    middle = from.toward(to - direction(from, to) * head_length, 0.5)
+    if arrow.drawn > 0.6 { paint_delay(pen, arrow.kind, middle, delay) }
   }
 }
+
+// Two crabs may be at the same point as they walk past each other.
+fn direction(from: Point, to: Point) -> Point { (to - from) / max(from.distance_to(to), 1.0) }
 
 // An arrow stops short of both shells, which sit a little below their crabs' places.
 fn ends(arrow: Arrow, arranged: Layout) -> (Point, Point) {
@@ -78,7 +88,7 @@ fn paint_shaft(pen: Pen, kind: Kind, from: Point, to: Point) {
 }
 
 fn paint_head(pen: Pen, kind: Kind, tip: Point, along: Point) {
-  neck = tip - along * 12.0
+  neck = tip - along * head_length
   across = Point { x: -along.y, y: along.x } * (3.5 + kind.thickness)
   brush.path(pen, [neck + across, tip, neck - across])
   pen.stroke_style = ink

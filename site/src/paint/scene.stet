@@ -11,10 +11,17 @@ import ./water
 pub data Look { is_lit: Bool, is_faded: Bool, head_start: F64 }
 
 // All that can differ from one frame to the next.
-pub data Frame { time: F64, arranged: Layout, looks: List<Look>, arrows: List<Arrow> }
+pub data Frame {
+  time: F64,
+  arranged: Layout,
+  looks: List<Look>,
+  arrows: List<Arrow>,
+  water_opacity: F64,
+}
 
 pub fn paint(pen: Pen, parts: Sprites, dances: [Dance], frame: Frame) {
   pen.clear_rect(0, 0, layout.width, layout.height)
+  pen.global_alpha = frame.water_opacity
   water.paint(pen, frame.time)
   for id, place in frame.arranged.places {
     look = frame.looks[id]
@@ -24,5 +31,5 @@ pub fn paint(pen: Pen, parts: Sprites, dances: [Dance], frame: Frame) {
   }
 
   pen.global_alpha = 1
-  for arrow in frame.arrows { arrows.paint(pen, arrow, frame.arranged) }
+  arrows.paint(pen, frame.arrows, frame.arranged)
 }

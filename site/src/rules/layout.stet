@@ -18,6 +18,13 @@ pub fn Point.toward(self, other: Point, share: F64) -> Point { self + (other - s
 // Each crab's place, and how much room it has.
 pub data Layout { places: List<Point>, spacing: F64 }
 
+pub fn Layout.toward(self, other: Layout, share: F64) -> Layout {
+  Layout {
+    places: List.filled_by(@places.size, id => @places[id].toward(other.places[id], share)),
+    spacing: @spacing + (other.spacing - @spacing) * share,
+  }
+}
+
 pub fn on_seafloor(shown: Puzzle) -> Layout {
   var rng = random.stream(shown.seed, 1)
   grid = Grid.fitting(shown)

@@ -1,5 +1,7 @@
 // The reveal's animations. Each is a share that runs from 0 to 1.
 import ../rules/colony { CrabId }
+import ../rules/family_tree
+import ../rules/layout
 import ./game
 import ./playback
 
@@ -10,6 +12,15 @@ pub var growth = 0.0
 pub var is_lined_up = false
 var alignment = 0.0
 
+// The crabs can walk from their spots to their places in a family tree.
+pub var is_family_tree = false
+pub var walked = 0.0
+
+live seafloor = layout.on_seafloor(game.shown)
+pub live family = family_tree.of(game.shown.colony)
+pub live arranged = @seafloor.toward(@family, @walked)
+
+pub fn set_family_tree(is_on: Bool) { @is_family_tree = is_on }
 pub fn set_lined_up(is_on: Bool) { @is_lined_up = is_on }
 
 pub fn head_start(crab: CrabId) -> F64 { @alignment * F64(game.shown.colony.lag(crab)) }
@@ -21,6 +32,8 @@ task clear {
   @growth = 0.0
   @is_lined_up = false
   @alignment = 0.0
+  @is_family_tree = false
+  @walked = 0.0
 }
 
 task line_up {
@@ -28,6 +41,13 @@ task line_up {
   restart on @is_lined_up
 
   await glide(@alignment, if @is_lined_up { 1.0 } else { 0.0 }, 1200.0, share => @alignment = share)
+}
+
+task walk {
+  run while game.is_revealed
+  restart on @is_family_tree
+
+  await glide(@walked, if @is_family_tree { 1.0 } else { 0.0 }, 1400.0, share => @walked = share)
 }
 
 task grow_tree {

@@ -38,6 +38,9 @@
 .named .name, .marker:has(.flag) .name, .marker:focus-visible .name { opacity: 1 }
 .marker[aria-pressed="true"] .name { background: #fff3e0; color: #1a1208 }
 
+/* In the family tree, a name below its crab would hide a delay. */
+.family-tree .name { top: 60%; left: 90%; translate: 0 -50% }
+
 .flag {
   position: absolute;
   left: 50%;

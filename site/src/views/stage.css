@@ -14,4 +14,7 @@ canvas {
   inset: 0;
   width: 100%;
   height: 100%;
+  transition: opacity 1s;
 }
+
+.dimmed { opacity: 0.25 }

@@ -10,8 +10,7 @@ import ../state/game
 import ../state/playback
 import ../state/finale
 import ./markers { Markers }
-
-live arranged = layout.on_seafloor(game.shown)
+import ./tree_controls { TreeControls }
 
 live looks = List.filled_by(game.shown.colony.size(), crab => Look {
   is_lit: game.current.is_lit(crab),
@@ -25,18 +24,29 @@ live links = if game.is_revealed {
   arrows.of_guesses(game.current)
 }
 
-live frame = Frame { time: playback.time, arranged: @arranged, looks: @looks, arrows: @links }
+live frame = Frame {
+  time: playback.time,
+  arranged: finale.arranged,
+  looks: @looks,
+  arrows: @links,
+  water_opacity: 1.0 - 0.8 * finale.walked,
+}
 
 pub view Stage() {
   <div class="stage" key={"{game.shown.dive.name} {game.shown.seed}"}>
-    <canvas aria-hidden="true" on.mount={paint_seabed(element)}></canvas>
+    <canvas
+      class.dimmed={finale.is_family_tree}
+      aria-hidden="true"
+      on.mount={paint_seabed(element)}
+    ></canvas>
     <canvas
       class="crabs"
       role="img"
       aria-label="{game.shown.colony.size()} yeti crabs wave their claws around a vent"
       on.mount={await animate(element)}
     ></canvas>
-    <Markers arranged={@arranged}/>
+    if game.is_revealed { <TreeControls/> }
+    <Markers arranged={finale.arranged} is_family_tree={finale.is_family_tree}/>
   </div>
 }
 
