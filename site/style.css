@@ -46,4 +46,7 @@ h1, h2 {
 }
 
 .actions { display: flex; flex-wrap: wrap; gap: 0.5rem }
-.actions > button { flex: 1 1 auto }
+.actions > button:not(.icon) { flex: 1 1 auto }
+
+/* A notice stays clear of the panel's buttons. */
+.toasts { --toasts-inset: auto 1rem 9rem auto }

@@ -5,6 +5,7 @@ import ../rules/dive { Dive }
 import ../rules/puzzle { Puzzle }
 import ../rules/round { Round }
 import ./playback
+import ./records
 
 const seed_count = 1_000_000
 
@@ -41,6 +42,8 @@ fn round_in_address() -> Round {
   level = Dive.from_name(router.query("dive") else "") else :glow
   Round(Puzzle(level, seed_in_address() else random_seed()))
 }
+
+pub live query = "?dive={@shown.dive.name}&colony={@shown.seed}"
 
 fn seed_in_address() -> u32? { u32.of(try router.query("colony")?.to_int()) }
 fn random_seed() -> u32 { u32(Random.below(seed_count)) }
@@ -82,4 +85,5 @@ pub fn finish() {
   :linking(accused) = @current.phase else return
   @picked = if accused == leader { @current.questions.last()?.crab } else { accused }
   @current.finish()
+  if @current.total() is some(total) { records.add(@shown.dive, total) }
 }

@@ -10,3 +10,5 @@ h1 {
   margin-inline-end: auto;
   font-size: 1.75rem;
 }
+
+.best { color: var(--primary); font-size: 0.75rem; font-weight: 700 }

@@ -2,6 +2,7 @@ import icons { Icon }
 import widgets/dialog
 import ../rules/dive { Dive }
 import ../state/game
+import ../state/records
 
 pub view Header() {
   <header>
@@ -14,6 +15,9 @@ pub view Header() {
           on.click={if level != game.shown.dive { await start(level) }}
         >
           {level.title}
+          if records.best(level) is some(best) {
+            <span class="best"><span class="sr-only">", best score "</span>{best}</span>
+          }
         </button>
       }
     </div>
@@ -30,7 +34,8 @@ pub view Header() {
 
 fn describe(level: Dive) -> Text {
   light = if level.is_lit() { "all lit" } else { level.lamps.with_noun("lamp", "lamps") }
-  "{level.ground().spots.size} crabs, {light}"
+  best = records.best(level).map(total => " Your best is {total}.") else ""
+  "{level.ground().spots.size} crabs, {light}.{best}"
 }
 
 fn start(level: Dive) {

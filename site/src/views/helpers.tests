@@ -75,3 +75,11 @@ pub fn play(tab: BrowserTab, accused: Str, answers: [Str]) {
 
   tab.click("Reveal")
 }
+
+// Goes to the reveal without answering any question.
+pub fn give_up(tab: BrowserTab, accused: Str) {
+  accuse(tab, accused)
+  tab.click("Question 5")
+  tab.click("Reveal")
+  tab.click("Reveal anyway")
+}

@@ -1,6 +1,8 @@
 // The panel for the end of a round.
+import browser
 import icons { Icon }
 import widgets/tabs
+import widgets/toasts
 import ../rules/colony { CrabId, leader }
 import ../rules/dive { Dive }
 import ../rules/score
@@ -46,7 +48,24 @@ pub view Results(accused: CrabId) {
     if Dive.all.get(Int(game.shown.dive) + 1) is some(deeper) {
       <button on.click={game.start(deeper)}><Icon name={icons.arrow_down}/>"Dive deeper"</button>
     }
+    <button
+      class="icon"
+      aria-label="Copy a link to this colony"
+      data-tip="Copy a link to this colony"
+      on.click={await copy_link()}
+    >
+      <Icon name={icons.link}/>
+    </button>
   </div>
+}
+
+fn copy_link() {
+  link = "{window.location.origin}{window.location.pathname}{game.query}"
+  if await Clipboard.write(link) {
+    toasts.show("Link copied. A friend will get this very colony.", kind: :success)
+  } else {
+    toasts.show("This browser wouldn't copy the link, which is {link}", duration: 0s)
+  }
 }
 
 fn accusation_verdict(accused: CrabId) -> Text {

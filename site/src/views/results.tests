@@ -1,5 +1,5 @@
 import test_tabs { css }
-import ./helpers { accuse, open_colony, play }
+import ./helpers { accuse, give_up, open_colony, play }
 
 with test_tabs
 
@@ -29,10 +29,7 @@ test "a crab that sits beside the leader, but is two links from it, earns 20" {
 
 test "the worst guess still earns something, and skipped questions earn nothing" {
   tab = open_colony()
-  accuse(tab, "Dune")
-  tab.click("Question 5")
-  tab.click("Reveal")
-  tab.click("Reveal anyway")
+  give_up(tab, "Dune")
   expect tab.texts(css(".total")) == ["2 of 100"]
   tab.click("Points")
   expect tab.texts(css(".ladder [aria-current=true]")) == ["2 5 or more"]
@@ -48,4 +45,35 @@ test "the next round starts afresh" {
   expect tab.address() == "/?dive=gloom"
   accuse(tab, tab.texts(css(".marker"))[0])
   expect tab.attribute("Question 1", "aria-pressed") == "true"
+}
+
+test "each dive's best score outlasts a reload and a worse round" {
+  set_time_limit(120s)
+  tab = open_colony()
+  play(tab, "Olaf", ["Lint", "Fern", "Rita", "Kiwa", "Echo"])
+  tab.reload()
+  tab.click("Pause")
+  play(tab, "Tuft", ["Lint", "Fern", "Rita", "Kiwa", "Echo"])
+  expect tab.texts(css(".total")) == ["70 of 100"]
+  expect tab.count(css(".best")) == 1 and tab.has_text(css("[aria-pressed=true] .best"), "80")
+}
+
+test "the reveal still comes when the score can't be saved" {
+  tab = open_colony()
+  tab.set_storage_full(true)
+  play(tab, "Olaf", ["Lint", "Fern", "Rita", "Kiwa", "Echo"])
+  expect tab.texts(css(".total")) == ["80 of 100"]
+}
+
+test "a copied link gives a friend the same colony, with nothing revealed" {
+  set_time_limit(120s)
+  tab = open_colony()
+  tab.click("Gloom")
+  tab.click("Pause")
+  names = tab.texts(css(".marker"))
+  give_up(tab, names[0])
+  tab.click("Copy a link to this colony")
+  (_, some(query)) = (tab.copied() else "").cut('?') else panic("no link was copied")
+  friend = test_tabs.open_tab("/?{query}", browser: "friend")
+  expect friend.texts(css(".marker")) == names and friend.is_visible("Who started it?")
 }

@@ -1,5 +1,5 @@
 import test_tabs { BrowserTab, css, wait }
-import ./helpers { accuse, center_of, crab_named, open_colony, play }
+import ./helpers { center_of, crab_named, give_up, open_colony, play }
 
 with test_tabs
 
@@ -38,10 +38,7 @@ test "a round that starts in the middle of the reveal's animations keeps none of
   }
 
   tab.click("Pause")
-  accuse(tab, tab.texts(css(".marker"))[0])
-  tab.click("Question 5")
-  tab.click("Reveal")
-  tab.click("Reveal anyway")
+  give_up(tab, tab.texts(css(".marker"))[0])
   expect tab.attribute("Seafloor", "aria-pressed") == "true"
   expect not tab.is_checked("Take out the delays")
 }
