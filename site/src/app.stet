@@ -2,7 +2,9 @@ import widgets/dialog
 import widgets/toasts
 import widgets/tooltips
 import ./state/game
+import ./state/keys
 import ./views/header { Header }
+import ./views/help { Help }
 import ./views/linking { Linking }
 import ./views/results { Results }
 import ./views/stage { Stage }
@@ -10,7 +12,7 @@ import ./views/transport { Transport }
 import ./views/watching { Watching }
 
 view Page() {
-  <div class="page dark">
+  <div class="page dark" on.keydown={keys.press(event)}>
     <Header/>
     <main>
       <section class="screen" aria-label="The colony"><Stage/><Transport/></section>
@@ -22,6 +24,7 @@ view Page() {
         }
       </section>
     </main>
+    if keys.shows_help { <Help/> }
     <dialog.ConfirmDialog/>
     <toasts.ToastList/>
     <tooltips.Tooltips/>

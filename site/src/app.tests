@@ -1,4 +1,5 @@
 import test_tabs { css, open_tab }
+import ./views/helpers { accuse, crab_named, give_up, open_colony, play }
 
 with test_tabs
 
@@ -7,4 +8,36 @@ test "the page opens on the easiest dive, and another can be chosen" {
   expect tab.texts(css("header [aria-pressed=true]")) == ["Glow"]
   tab.click("Abyss")
   expect tab.texts(css("header [aria-pressed=true]")) == ["Abyss"]
+}
+
+test "the keys do what the help says" {
+  tab = open_colony(dive: "gloom", tick: 50)
+  for key in [".", ".", ",", "s", "l"] { tab.press(key) }
+  expect tab.value("Tick") == "51" and tab.attribute("Slow motion", "aria-pressed") == "true"
+  tab.press_in(crab_named("Coco"), "enter")
+  tab.press("l")
+  expect tab.is_visible("Put a lamp here (2 left)")
+  tab.press("?")
+  expect tab.is_visible("Back to the crabs")
+  tab.press("escape")
+  tab.press("p")
+  expect tab.is_visible("Pause") and not tab.is_visible("Back to the crabs")
+}
+
+test "a round fits a phone, and the next one starts with the colony in view" {
+  set_time_limit(120s)
+  tab = open_colony()
+  tab.resize(340, 640)
+  expect not tab.overflows_horizontally(css("html"))
+  play(tab, "Dune", ["Lint", "Fern", "Rita", "Kiwa", "Echo"])
+  expect not tab.overflows_horizontally(css("html"))
+  tab.click("Play again")
+  expect tab.bounding_box(css(".crabs")).y >= -1.0
+}
+
+test "random clicks break nothing, during the questions or after the reveal" {
+  set_time_limit(240s)
+  tab = open_colony()
+  if each(false, true) { give_up(tab, "Kiwa") } else { accuse(tab, "Kiwa") }
+  tab.run_random_steps(25)
 }

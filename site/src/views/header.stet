@@ -2,6 +2,7 @@ import icons { Icon }
 import widgets/dialog
 import ../rules/dive { Dive }
 import ../state/game
+import ../state/keys
 import ../state/records
 
 pub view Header() {
@@ -28,6 +29,9 @@ pub view Header() {
       on.click={await start(game.shown.dive)}
     >
       <Icon name={icons.shuffle}/>
+    </button>
+    <button class="ghost icon" aria-label="How to play" data-tip="How to play" on.click={keys.set_help(true)}>
+      <Icon name={icons.circle_question_mark}/>
     </button>
   </header>
 }

@@ -16,6 +16,7 @@ pub view Transport() {
       class="icon"
       aria-label="Back a tick"
       data-tip="Back a tick"
+      data-tip-keys=","
       on.click={playback.step(-1)}
     >
       <Icon name={icons.chevron_left}/>
@@ -24,6 +25,7 @@ pub view Transport() {
       class="icon"
       aria-label="Forward a tick"
       data-tip="Forward a tick"
+      data-tip-keys="."
       on.click={playback.step(1)}
     >
       <Icon name={icons.chevron_right}/>
@@ -32,6 +34,7 @@ pub view Transport() {
       class="icon"
       aria-label="Slow motion"
       data-tip="Slow motion"
+      data-tip-keys="S"
       aria-pressed={playback.is_slow}
       on.click={playback.toggle_slow()}
     >

@@ -1,0 +1,32 @@
+// The keyboard's shortcuts, and the help that lists them.
+import widgets/shortcuts { Command }
+import ./game
+import ./playback
+
+pub type Shortcut = pause | back | forward | slow | lamp | help
+
+pub var shows_help = false
+var listener = shortcuts.Listener()
+
+pub live commands = [
+  Command { id: Shortcut.pause, label: "Pause or play", keys: "p" },
+  Command { id: Shortcut.back, label: "Back a tick", keys: "," },
+  Command { id: Shortcut.forward, label: "Forward a tick", keys: "." },
+  Command { id: Shortcut.slow, label: "Slow motion", keys: "s" },
+  Command { id: Shortcut.lamp, label: "Put a lamp by the picked crab", keys: "l" },
+  Command { id: Shortcut.help, label: "How to play", keys: "?" },
+]
+
+pub fn set_help(is_shown: Bool) { @shows_help = is_shown }
+
+pub fn press(event: KeyEvent) {
+  shortcut = @listener.press(event, @commands) else return
+  match shortcut {
+    :pause => playback.toggle_playing()
+    :back => playback.step(-1)
+    :forward => playback.step(1)
+    :slow => playback.toggle_slow()
+    :lamp => game.place_lamp()
+    :help => @shows_help = true
+  }
+}
