@@ -97,7 +97,9 @@ fn reach(height: Int) -> F64 { 1.0 + claw_reach * F64(height) / 100.0 }
 fn paint_hiccups(pen: Pen, poses: Dance, time: F64) {
   pen.stroke_style = "white"
   pen.line_width = 1.4
-  for tick in ticks_in_view(time) {
+
+  // The oldest tick is a whole period before the newest, so a ring there would be counted twice.
+  for tick in ticks_in_view(time)[1..] {
     if not poses[wrap(tick)].is_hiccup { continue }
     pen.begin_path()
     pen.arc(x_of(tick, time), 8, 2.8, 0, tau)

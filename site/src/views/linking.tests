@@ -1,5 +1,5 @@
 import test_tabs { BrowserTab, css }
-import ./helpers { accuse, color_between, crab_named, next_frames, open_colony }
+import ./helpers { accuse, color_between, crab_named, next_frames, open_colony, trace_color }
 
 with test_tabs
 
@@ -73,4 +73,11 @@ test "a double click doesn't skip a question" {
   accuse(tab, "Lint")
   tab.double_click("Next crab")
   expect tab.is_visible("Whom does Otto copy?")
+}
+
+test "a hiccup that has just happened has one ring, and not one at each end" {
+  tab = open_colony(tick: 282)
+  accuse(tab, "Lint")
+  expect tab.texts(css(".trace"))[4] == "Lint" and trace_color(tab, 4, 0.0, down: 5.2).a > 200
+  expect trace_color(tab, 4, 99.1, down: 8.0).a == 0
 }
