@@ -30,7 +30,12 @@ pub view Header() {
     >
       <Icon name={icons.shuffle}/>
     </button>
-    <button class="ghost icon" aria-label="How to play" data-tip="How to play" on.click={keys.set_help(true)}>
+    <button
+      class="ghost icon"
+      aria-label="How to play"
+      data-tip="How to play"
+      on.click={keys.set_help(true)}
+    >
       <Icon name={icons.circle_question_mark}/>
     </button>
   </header>

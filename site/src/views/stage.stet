@@ -1,7 +1,7 @@
 // The picture of the colony.
 import browser
 import ../paint/arrows
-import ../paint/brush { Pen }
+import ../paint/brush
 import ../paint/scene { Frame, Look }
 import ../paint/seabed
 import ../paint/sprites { Sprites }
@@ -33,34 +33,48 @@ live frame = Frame {
 }
 
 pub view Stage() {
-  <div class="stage" key={"{game.shown.dive.name} {game.shown.seed}"}>
-    <canvas
-      class.dimmed={finale.is_family_tree}
-      aria-hidden="true"
-      on.mount={paint_seabed(element)}
-    ></canvas>
-    <canvas
-      class="crabs"
-      role="img"
-      aria-label="{game.shown.colony.size()} yeti crabs wave their claws around a vent"
-      on.mount={await animate(element)}
-    ></canvas>
+  // The canvases have this many pixels for each of the layout's units.
+  var scale: F64? = none
+
+  fn follow_size(element: HTMLElement) {
+    @scale = scale_for(element)
+    ResizeObserver(_ => @scale = scale_for(element)).observe(element)
+  }
+
+  <div class="stage" on.mount={follow_size(element)}>
+    if @scale is some(scale) { <Picture key="{game.query} {scale}" scale={scale}/> }
     if game.is_revealed { <TreeControls/> }
-    <Markers arranged={finale.arranged} is_family_tree={finale.is_family_tree}/>
+    <Markers key={game.query} arranged={finale.arranged} is_family_tree={finale.is_family_tree}/>
   </div>
 }
 
-fn pen_for(canvas: HTMLCanvasElement) -> Pen? {
-  brush.pen_for(canvas, layout.width, layout.height, window.device_pixel_ratio.clamp(1.25, 1.75))
+// It goes in steps of an eighth, so that dragging the window's edge seldom repaints the seabed.
+fn scale_for(element: HTMLElement) -> F64 {
+  pixels = F64(element.client_width) * window.device_pixel_ratio
+  ((8.0 * pixels / layout.width).ceil() / 8.0).clamp(0.5, 2.0)
 }
 
-fn paint_seabed(canvas: HTMLCanvasElement) {
-  pen = pen_for(canvas) else return
+view Picture(scale: F64) {
+  <canvas
+    class.dimmed={finale.is_family_tree}
+    aria-hidden="true"
+    on.mount={paint_seabed(element, scale)}
+  ></canvas>
+  <canvas
+    class="crabs"
+    role="img"
+    aria-label="{game.shown.colony.size()} yeti crabs wave their claws around a vent"
+    on.mount={await animate(element, scale)}
+  ></canvas>
+}
+
+fn paint_seabed(canvas: HTMLCanvasElement, scale: F64) {
+  pen = brush.pen_for(canvas, layout.width, layout.height, scale) else return
   seabed.paint(pen, layout.vent(game.shown), game.shown.seed)
 }
 
-fn animate(canvas: HTMLCanvasElement) {
-  pen = pen_for(canvas) else return
+fn animate(canvas: HTMLCanvasElement, scale: F64) {
+  pen = brush.pen_for(canvas, layout.width, layout.height, scale) else return
   parts = Sprites()
   loop {
     painted = @frame
