@@ -19,7 +19,7 @@
 
 .name {
   position: absolute;
-  top: 96%;
+  top: 84%;
   left: 50%;
   translate: -50% -35%;
   padding: 0 0.55em;

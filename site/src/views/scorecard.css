@@ -12,4 +12,5 @@ li { display: grid; margin: 0; padding-block: 0.375rem; border-radius: 7px; back
 li small { font-size: 0.6875rem; white-space: nowrap }
 li[aria-current="true"] { background: var(--primary) }
 li[aria-current="true"] * { color: var(--primary-foreground) }
-.answers { flex: none; --background: var(--card) }
+.answers { flex: none }
+.answers :global(th), .answers :global(td) { background: var(--card) }

@@ -8,8 +8,8 @@ import ./trace_list { TraceList }
 
 table advice(level: Dive) -> Str {
   :glow  => "Here each rhythm has a color, so see where each new color starts."
-  :gloom => "It's dark here. A lamp lights one crab and its neighbors, and you have three."
-  :abyss => "It's dark here, the crabs are quick, and you have just one lamp."
+  :gloom => "It's dark here, so watch the claws. A lamp lights one crab and its neighbors."
+  :abyss => "These crabs are quick, and you have just one lamp, so watch the claws first."
 }
 
 pub view Watching() {
