@@ -48,6 +48,8 @@ pub fn Round.can_place_lamp(self, crab: CrabId) -> Bool {
 }
 
 pub fn Round.place_lamp(edit self, crab: CrabId) {
+  claim @phase == old @phase and @questions == old @questions
+
   if @can_place_lamp(crab) { @lamps.push(crab) }
 }
 
@@ -81,7 +83,8 @@ pub fn Round.answer(edit self, index: Size, model: CrabId) -> Bool {
 pub fn Round.unanswered(self) -> Size { @questions.count(question => question.answer is none) }
 
 pub fn Round.finish(edit self) {
-  claim @accused() == old @accused() and @questions == old @questions
+  claim @questions == old @questions
+  claim @phase == if old @phase is :linking(accused) { Phase.revealed(accused) } else { old @phase }
 
   if @phase is :linking(accused) { @phase = :revealed(accused) }
 }

@@ -45,11 +45,14 @@ pub fn for_answers(crabs: Colony, questions: [Question]) -> Int {
 
 pub fn total(crabs: Colony, accused: CrabId, questions: [Question]) -> Int {
   require accused < crabs.size() and questions.size == question_count
+  spec right = questions.count(question => is_right(crabs, question))
+  claim result == for_accusation(crabs, accused) + 10 * right
   claim 0 < result <= 100
-  claim (result == 100)
-    == (accused == leader and every question in questions {
-      question.answer is not none and question.answer == crabs.crabs[question.crab].link?.model
-    })
+  claim (result == 100) == (accused == leader and right == questions.size)
 
   for_accusation(crabs, accused) + for_answers(crabs, questions)
+}
+
+spec fn is_right(crabs: Colony, question: Question) -> Bool {
+  question.answer is some(answer) and crabs.crabs[question.crab].link?.model == answer
 }
