@@ -1,4 +1,4 @@
-import test_tabs { css, open_tab }
+import test_tabs { css, open_tab, wait }
 import ./views/helpers { accuse, crab_named, give_up, open_colony, play }
 
 with test_tabs
@@ -40,4 +40,25 @@ test "random clicks break nothing, during the questions or after the reveal" {
   tab = open_colony()
   if each(false, true) { give_up(tab, "Kiwa") } else { accuse(tab, "Kiwa") }
   tab.run_random_steps(25)
+}
+
+test "a smaller colony can replace a larger one whose traces are playing" {
+  set_time_limit(120s)
+  tab = open_colony(dive: "abyss", tick: 90)
+  if each(false, true) { give_up(tab, "Kiwa") } else { tab.click(crab_named("Kiwa")) }
+  tab.click("Play")
+  tab.click("Glow")
+  wait(1s)
+  expect tab.count(css(".marker")) == 24 and tab.count(css(".trace")) == 0
+}
+
+test "New colony deals other crabs, but asks first if a lamp has been spent" {
+  tab = open_colony(dive: "gloom")
+  names = tab.texts(css(".marker"))
+  tab.click(crab_named("Coco"))
+  tab.click("Put a lamp here (3 left)")
+  tab.click("New colony")
+  expect tab.texts(css(".marker")) == names
+  tab.click("Leave")
+  expect tab.count(css(".marker")) == 36 and tab.texts(css(".marker")) != names
 }
