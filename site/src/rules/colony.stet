@@ -43,7 +43,12 @@ pub fn Colony.add_follower(edit self, spot: Spot, link: Link) {
   @crabs.push(Crab { spot, link })
 }
 
-pub fn Colony.model_of(self, id: CrabId) -> CrabId? { @crabs[id].link?.model }
+pub fn Colony.model_of(self, id: CrabId) -> CrabId? {
+  // The claims about chains are worded with this function, so it's tied to the links here.
+  claim if @crabs[id].link is some(link) { result == link.model } else { result is none }
+
+  @crabs[id].link?.model
+}
 
 pub fn Colony.are_neighbors(self, a: CrabId, b: CrabId) -> Bool {
   @crabs[a].spot.touches(@crabs[b].spot)
@@ -77,11 +82,13 @@ pub fn Colony.depth(self, id: CrabId) -> Size {
   @chain_to(id).size - 1
 }
 
-// How many ticks a move takes to get from the leader to this crab.
+// How many ticks a move takes to get from the leader to this crab, which is the sum of the delays
+// along its chain.
 pub fn Colony.lag(self, id: CrabId) -> Int {
   require id < @size()
 
   claim terminates
+  claim result == @chain_to(id).sum(crab => @crabs[crab].link?.delay else 0)
 
   // Nobody moves ahead of the leader, or even ties with it.
   claim if id == leader { result == 0 } else { result > 0 }
