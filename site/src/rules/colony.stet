@@ -44,6 +44,9 @@ pub fn Colony.add_follower(edit self, spot: Spot, link: Link) {
 }
 
 pub fn Colony.model_of(self, id: CrabId) -> CrabId? {
+  require id < @size()
+  claim never panics
+
   // The claims about chains are worded with this function, so it's tied to the links here.
   claim if @crabs[id].link is some(link) { result == link.model } else { result is none }
 
@@ -100,13 +103,28 @@ pub fn Colony.lag(self, id: CrabId) -> Int {
 
 // Every crab, row by row from the top left, which says nothing of who copies whom.
 pub fn Colony.in_reading_order(self) -> List<CrabId> {
+  claim result.size == @size() and result.all_distinct(id => id)
+  claim every id: CrabId { result.has(id) == (id < @size()) }
+  claim every i in 1..result.size { @crabs[result[i - 1]].spot < @crabs[result[i]].spot }
+
   List.filled_by(@size(), id => CrabId(id)).sorted_by(id => @crabs[id].spot)
 }
 
 pub fn Colony.neighbors_of(self, id: CrabId) -> List<CrabId> {
+  require id < @size()
+  claim result.all_distinct(other => other)
+  claim every other: CrabId {
+    result.has(other) == (other < @size() and @crabs[id].spot.touches(@crabs[other].spot))
+  }
+
   @in_reading_order().filter(other => @are_neighbors(id, other))
 }
 
 pub fn Colony.followers_of(self, id: CrabId) -> List<CrabId> {
+  claim result.all_distinct(other => other)
+  claim every other: CrabId {
+    result.has(other) == (other < @size() and @model_of(other) == id)
+  }
+
   @in_reading_order().filter(other => @model_of(other) == id)
 }

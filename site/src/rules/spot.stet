@@ -6,6 +6,8 @@ pub Spot is Ordered
 // Whether the other spot is one of the six around this one.
 pub fn Spot.touches(self, other: Spot) -> Bool {
   claim if result { self != other }
+  spec step = (Int(other.row) - Int(@row), Int(other.column) - Int(@column))
+  claim result == (step is (-1, -1) | (-1, 1) | (0, -2) | (0, 2) | (1, -1) | (1, 1))
 
   down = (Int(@row) - Int(other.row)).abs()
   across = (Int(@column) - Int(other.column)).abs()
