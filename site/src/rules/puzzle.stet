@@ -1,7 +1,7 @@
 // All that a dive and a seed decide. The same two always give the same puzzle.
 import random
 import ./colony { Colony, CrabId, leader }
-import ./dance { Dance }
+import ./dance { Dance, dance_ticks }
 import ./dive { Dive }
 import ./recording
 
@@ -11,24 +11,42 @@ const crab_names = """
   Taro Tuft Una Vera Wisp Yuki Zed
   """
 
-pub data Puzzle {
-  dive: Dive,
-  seed: u32,
-  colony: Colony,
-  dances: List<Dance>,
-  names: List<Text>,
+pub type Puzzle {
+  pub readonly dive: Dive,
+  pub readonly seed: u32,
+  pub readonly colony: Colony,
+  pub readonly dances: List<Dance>,
+  first_hiccup: Size,
+  pub readonly names: List<Text>,
   // The followers, in the order that they're picked for questions.
-  to_ask: List<CrabId>,
+  pub readonly to_ask: List<CrabId>,
 }
+  // The dances that the player watches follow the very links that the guesses are scored by.
+  claim recording.is_recording(@dances, @colony, @first_hiccup)
 
 pub fn Puzzle.new(dive: Dive, seed: u32) -> Puzzle {
+  claim result.dive == dive and result.seed == seed
+
   var rng = random.new(seed)
   grown = dive.grow_colony(edit rng)
-  dances = recording.record(grown, rng.below(recording.hiccup_period), edit rng)
+  first_hiccup = rng.below(recording.hiccup_period)
+  dances = recording.record(grown, first_hiccup, edit rng)
   names = rng.sample(crab_names.words().list(), grown.size()).map(name => Text(name))
   var to_ask = grown.in_reading_order().filter(id => id != leader)
   rng.shuffle(edit to_ask)
-  Puzzle { dive, seed, colony: grown, dances, names, to_ask }
+  Puzzle { dive, seed, colony: grown, dances, first_hiccup, names, to_ask }
+}
+
+// The reveal plays each crab ahead by its lag. Every crab then has the leader's rhythm.
+pub proof fn lines_up(shown: Puzzle, crab: CrabId, tick: Int) {
+  require crab < shown.colony.size() and 0 <= tick < dance_ticks
+
+  spec ahead = (tick + shown.colony.lag(crab)).floor_mod(dance_ticks)
+  claim shown.dances[crab][ahead].rhythm == shown.dances[leader][tick].rhythm
+
+  decreases crab
+
+  if shown.colony.model_of(crab) is some(model) { lines_up(shown, model, tick) }
 }
 
 test "a seed decides the whole puzzle" {

@@ -14,12 +14,7 @@ type Slip = Int where -max_slip <= it <= max_slip
 
 // Returns each crab's dance. `first_hiccup` is the tick of the leader's first.
 pub fn record(crabs: Colony, first_hiccup: Size, edit rng: Rng) -> List<Dance> {
-  claim result.size == crabs.size()
-  claim every id, crab in crabs.crabs {
-    if crab.link is some(link) {
-      is_copy(result[id], result[link.model], link.delay, hiccup_tick(crabs, id, first_hiccup))
-    }
-  }
+  claim is_recording(result, crabs, first_hiccup)
 
   var dances = List<Dance>()
   for id, crab in crabs.crabs {
@@ -33,6 +28,15 @@ pub fn record(crabs: Colony, first_hiccup: Size, edit rng: Rng) -> List<Dance> {
   }
 
   dances
+}
+
+// There's a dance for each crab, and each follower's is a copy of its own model's.
+pub spec fn is_recording(dances: [Dance], crabs: Colony, first_hiccup: Size) -> Bool {
+  dances.size == crabs.size() and every id, crab in crabs.crabs {
+    if crab.link is some(link) {
+      is_copy(dances[id], dances[link.model], link.delay, hiccup_tick(crabs, id, first_hiccup))
+    }
+  }
 }
 
 // At every tick but those of its own hiccup, a follower does nearly what its model did `delay`
