@@ -37,7 +37,7 @@ pub fn Colony.size(self) -> Size { @crabs.size }
 pub fn Colony.is_free(self, spot: Spot) -> Bool { @crabs.all(crab => crab.spot != spot) }
 
 pub fn Colony.add_follower(edit self, spot: Spot, link: Link) {
-  require link.model < @size() and spot.touches(@crabs[link.model].spot) and @is_free(spot)
+  proved require link.model < @size() and spot.touches(@crabs[link.model].spot) and @is_free(spot)
   claim @crabs == old @crabs + [Crab { spot, link }]
 
   @crabs.push(Crab { spot, link })
