@@ -4,6 +4,7 @@ import ./colony { Colony, CrabId, leader }
 import ./dance { Dance, dance_ticks }
 import ./dive { Dive }
 import ./recording
+import ./score { question_count }
 
 const crab_names = """
   Alvin Basil Bo Brine Chip Clem Cleo Coco Dot Dune Echo Edie Fern Fig Flo Fuzz Gus Hank Ida Iggy
@@ -19,8 +20,12 @@ pub type Puzzle {
   first_hiccup: Size,
   pub readonly names: List<Text>,
   // The followers, in the order that they're picked for questions.
-  pub readonly to_ask: List<CrabId>,
+  to_ask: List<CrabId>,
 }
+  claim @colony.size() == @dive.crab_count
+  // Each follower can be asked about once, and the leader never.
+  claim @to_ask.size == @colony.size() - 1 and @to_ask.all_distinct(crab => crab)
+  claim every crab in @to_ask { crab != leader and crab < @colony.size() }
   // The dances that the player watches follow the very links that the guesses are scored by.
   claim recording.is_recording(@dances, @colony, @first_hiccup)
 
@@ -32,9 +37,28 @@ pub fn Puzzle.new(dive: Dive, seed: u32) -> Puzzle {
   first_hiccup = rng.below(recording.hiccup_period)
   dances = recording.record(grown, first_hiccup, edit rng)
   names = rng.sample(crab_names.words().list(), grown.size()).map(name => Text(name))
-  var to_ask = grown.in_reading_order().filter(id => id != leader)
+  var to_ask = all_but(grown.in_reading_order(), leader)
   rng.shuffle(edit to_ask)
   Puzzle { dive, seed, colony: grown, dances, first_hiccup, names, to_ask }
+}
+
+// The accused is never asked about, since that would show that it isn't the leader. The questions
+// start with the crab nearest the leader, which has the fewest hiccups to compare.
+pub fn Puzzle.crabs_to_ask(self, accused: CrabId) -> List<CrabId> {
+  claim result.size == 5 and result.all_distinct(crab => crab)
+  claim every crab in result { crab < @colony.size() and crab != leader and crab != accused }
+
+  var asked = all_but(@to_ask, accused)
+  asked.truncate(question_count)
+  asked.sort_by(crab => @colony.depth(crab))
+  asked
+}
+
+fn all_but(crabs: [CrabId], left_out: CrabId) -> List<CrabId> {
+  proved require crabs.all_distinct(crab => crab)
+  claim result.size == crabs.size - Int(crabs.has(left_out))
+
+  crabs.filter(crab => crab != left_out)
 }
 
 // The reveal plays each crab ahead by its lag. Every crab then has the leader's rhythm.

@@ -1,7 +1,7 @@
 // One player's way through a puzzle: watch, accuse, guess some links, and see the answers.
-import ./colony { CrabId }
+import ./colony { CrabId, leader }
 import ./puzzle { Puzzle }
-import ./score { Question, question_count }
+import ./score { Question }
 
 pub type Phase = watching | linking(accused: CrabId) | revealed(accused: CrabId)
 
@@ -13,6 +13,18 @@ pub type Round {
   pub readonly questions: List<Question> = [],
 }
   claim @lamps.size <= @puzzle.dive.lamps
+  // An accusation brings five questions about different crabs, and none is the leader or the
+  // accused.
+  claim match @phase {
+    :watching => @questions.is_empty()
+    :linking(accused) | :revealed(accused) => accused < @puzzle.colony.size()
+      and @questions.size == 5
+      and every question in @questions { question.crab != accused }
+  }
+  claim @questions.all_distinct(question => question.crab)
+  claim every question in @questions {
+    question.crab != leader and question.crab < @puzzle.colony.size()
+  }
 
 pub fn Round.new(take puzzle: Puzzle) -> Round { Round { puzzle: Frozen.of(puzzle) } }
 
@@ -53,16 +65,12 @@ pub fn Round.place_lamp(edit self, crab: CrabId) {
   if @can_place_lamp(crab) { @lamps.push(crab) }
 }
 
-// The accused is never asked about, since that would show that it isn't the leader. The questions
-// start with the crab nearest the leader, which has the fewest hiccups to compare.
 pub fn Round.accuse(edit self, crab: CrabId) {
+  require crab < @puzzle.colony.size()
   claim if old @phase is :watching { @phase == :linking(crab) } else { identical(self, old self) }
 
   if @phase is not :watching { return }
-  var asked = @puzzle.to_ask.filter(other => other != crab)
-  asked.truncate(question_count)
-  asked.sort_by(other => @puzzle.colony.depth(other))
-  @questions = asked.map(other => Question { crab: other })
+  @questions = @puzzle.crabs_to_ask(crab).map(other => Question { crab: other })
   @phase = :linking(crab)
 }
 
