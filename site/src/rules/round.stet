@@ -25,8 +25,19 @@ pub type Round {
   claim every question in @questions {
     question.crab != leader and question.crab < @puzzle.colony.size()
   }
+  // Every answer is one of its crab's neighbors.
+  claim every question in @questions {
+    if question.answer is some(model) {
+      model < @puzzle.colony.size() and @puzzle.colony.are_neighbors(question.crab, model)
+    }
+  }
 
-pub fn Round.new(take puzzle: Puzzle) -> Round { Round { puzzle: Frozen.of(puzzle) } }
+pub fn Round.new(take puzzle: Puzzle) -> Round {
+  claim identical(result.puzzle.value, puzzle)
+  claim result.phase == :watching and result.lamps.is_empty()
+
+  Round { puzzle: Frozen.of(puzzle) }
+}
 
 pub fn Round.accused(self) -> CrabId? {
   match @phase {
@@ -60,13 +71,16 @@ pub fn Round.can_place_lamp(self, crab: CrabId) -> Bool {
 }
 
 pub fn Round.place_lamp(edit self, crab: CrabId) {
-  claim @phase == old @phase and @questions == old @questions
+  claim identical(self, Round { ..old self, lamps: @lamps })
+  claim @lamps == if old @can_place_lamp(crab) { old @lamps + [crab] } else { old @lamps }
+  claim if @phase is not :watching { identical(self, old self) }
 
   if @can_place_lamp(crab) { @lamps.push(crab) }
 }
 
 pub fn Round.accuse(edit self, crab: CrabId) {
   require crab < @puzzle.colony.size()
+  claim identical(self, Round { ..old self, phase: @phase, questions: @questions })
   claim if old @phase is :watching { @phase == :linking(crab) } else { identical(self, old self) }
 
   if @phase is not :watching { return }
@@ -77,10 +91,16 @@ pub fn Round.accuse(edit self, crab: CrabId) {
 // An answer has to be a neighbor, and can be changed until the reveal.
 pub fn Round.answer(edit self, index: Size, model: CrabId) -> Bool {
   require index < @questions.size
-  claim @phase == old @phase
+  claim identical(self, Round { ..old self, questions: @questions })
   claim result
     == (@phase is :linking(_) and @puzzle.colony.are_neighbors(@questions[index].crab, model))
   claim if result { @questions[index].answer == model } else { identical(self, old self) }
+
+  // The question is still about the same crab, and the other four keep their answers.
+  claim @questions[index].crab == old @questions[index].crab
+  claim every other, question in old @questions {
+    if other != index { @questions[other] == question }
+  }
 
   if @phase is not :linking(_) { return false }
   if not @puzzle.colony.are_neighbors(@questions[index].crab, model) { return false }
@@ -91,7 +111,7 @@ pub fn Round.answer(edit self, index: Size, model: CrabId) -> Bool {
 pub fn Round.unanswered(self) -> Size { @questions.count(question => question.answer is none) }
 
 pub fn Round.finish(edit self) {
-  claim @questions == old @questions
+  claim identical(self, Round { ..old self, phase: @phase })
   claim @phase == if old @phase is :linking(accused) { Phase.revealed(accused) } else { old @phase }
 
   if @phase is :linking(accused) { @phase = :revealed(accused) }
