@@ -119,6 +119,15 @@ pub fn Round.finish(edit self) {
 
 // There's no score until the reveal.
 pub fn Round.total(self) -> Int? {
+  claim (result is none) == (@phase is not :revealed(_))
+  claim if @phase is :revealed(accused) and result is some(points) {
+    links = @puzzle.colony.chain_to(accused).size - 1
+    right = @questions.count(question => score.is_right(@puzzle.colony, question))
+    points == score.credit(links) + 10 * right
+      and 0 < points <= 100
+      and (points == 100) == (accused == leader and right == 5)
+  }
+
   :revealed(accused) = @phase else return none
   score.total(@puzzle.colony, accused, @questions)
 }

@@ -17,6 +17,9 @@ pub table credit(links: Size) -> Int {
   else => 2
 }
 
+// These are the amounts that README.md gives.
+claim every links: Size { credit(links) == ([50, 30, 20, 10, 5].get(links) else 2) }
+
 // Every guess earns something, and a nearer one never earns less.
 claim every links: Size { credit(links) > 0 }
 
@@ -35,6 +38,8 @@ pub fn for_accusation(crabs: Colony, accused: CrabId) -> Int {
 }
 
 pub fn for_answer(crabs: Colony, question: Question) -> Int {
+  claim result == if is_right(crabs, question) { 10 } else { 0 }
+
   answer = question.answer else return 0
   if crabs.model_of(question.crab) == answer { link_credit } else { 0 }
 }
@@ -44,7 +49,7 @@ pub fn for_answers(crabs: Colony, questions: [Question]) -> Int {
 }
 
 pub fn total(crabs: Colony, accused: CrabId, questions: [Question]) -> Int {
-  require accused < crabs.size() and questions.size == question_count
+  proved require accused < crabs.size() and questions.size == question_count
   spec right = questions.count(question => is_right(crabs, question))
   claim result == for_accusation(crabs, accused) + 10 * right
   claim 0 < result <= 100
@@ -53,6 +58,6 @@ pub fn total(crabs: Colony, accused: CrabId, questions: [Question]) -> Int {
   for_accusation(crabs, accused) + for_answers(crabs, questions)
 }
 
-spec fn is_right(crabs: Colony, question: Question) -> Bool {
+pub spec fn is_right(crabs: Colony, question: Question) -> Bool {
   question.answer is some(answer) and crabs.crabs[question.crab].link?.model == answer
 }
