@@ -1,0 +1,63 @@
+import ./dance { wrap }
+import ./round { Round }
+
+// These tests play the game as a careful person could, from the dances and the spots alone.
+
+const ticks: List<Int> = List.filled_by(600, tick => tick)
+
+// How many ticks the second crab's rhythms trail the first's by. It's negative if they're ahead.
+fn measured_delay(first: Dance, second: Dance) -> Int {
+  for delay in -300..300 {
+    if ticks.all(tick => second[tick].rhythm == first[wrap(tick - delay)].rhythm) { return delay }
+  }
+
+  panic("the two dances never line up")
+}
+
+// This is the clue that the page gives: the model is earlier, and has the same hiccups but for one
+// in each ten seconds.
+fn fits_the_clue(candidate: Dance, follower: Dance) -> Bool {
+  delay = measured_delay(candidate, follower)
+  theirs = ticks.filter(tick => candidate[tick].is_hiccup)
+  delay > 0
+    and theirs.all(tick => follower[wrap(tick + delay)].is_hiccup)
+    and follower.count(pose => pose.is_hiccup) == theirs.size + 6
+}
+
+fn suspects(shown: Puzzle, crab: CrabId) -> List<CrabId> {
+  shown.colony.neighbors_of(crab)
+    .filter(other => fits_the_clue(shown.dances[other], shown.dances[crab]))
+}
+
+fn expect_fair(shown: Puzzle) {
+  for id, crab in shown.colony.crabs {
+    if crab.link is some(link) {
+      expect suspects(shown, id) == [link.model]
+      expect measured_delay(shown.dances[link.model], shown.dances[id]) == link.delay
+    } else {
+      expect suspects(shown, id) == []
+    }
+  }
+}
+
+test "in each dive's first 200 puzzles, the dances show who copies whom, and how late" {
+  expect_fair(Puzzle(each(Dive.all), u32(each(0..200))))
+}
+
+test "they show it for any seed that a link can name" (dive: Dive, seed: u32) {
+  expect_fair(Puzzle(dive, seed))
+}
+
+test "a player who goes by the clue alone scores 100" (dive: Dive, seed: u32) {
+  shown = Puzzle(dive, seed)
+  var played = Round(shown)
+  var source = shown.colony.in_reading_order()[0]
+  while suspects(shown, source) is [model] { source = model }
+  played.accuse(source)
+  for index in 0..5 {
+    expect played.answer(index, suspects(shown, played.questions[index].crab)[0])
+  }
+
+  played.finish()
+  expect played.total() == 100
+}
