@@ -92,6 +92,7 @@ pub fn Colony.lag(self, id: CrabId) -> Int {
 
   claim terminates
   claim result == @chain_to(id).sum(crab => @crabs[crab].link?.delay else 0)
+  claim result == @exact_lag(id)
 
   // Nobody moves ahead of the leader, or even ties with it.
   claim if id == leader { result == 0 } else { result > 0 }
@@ -99,6 +100,16 @@ pub fn Colony.lag(self, id: CrabId) -> Int {
 
   link = @crabs[id].link else return 0
   @lag(link.model) + link.delay
+}
+
+// Claims use this in place of `lag`, which could overflow.
+pub spec fn Colony.exact_lag(self, id: CrabId) -> Int {
+  require id < @size()
+  claim result >= 0
+  decreases id
+
+  link = @crabs[id].link else return 0
+  @exact_lag(link.model) + link.delay
 }
 
 // Every crab, row by row from the top left, which says nothing of who copies whom.

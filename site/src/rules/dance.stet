@@ -34,6 +34,8 @@ pub type Dance = List<Pose> where it.size == dance_ticks
 pub fn wrap(tick: Int) -> Size { tick.floor_mod(dance_ticks) }
 
 pub fn improvise(edit rng: Rng) -> Dance {
+  claim every pose in result { not pose.is_hiccup }
+
   var poses = List<Pose>()
   for index, rhythm in running_order(edit rng) {
     due = (index + 1) * phrase_ticks

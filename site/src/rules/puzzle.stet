@@ -1,7 +1,7 @@
 // All that a dive and a seed decide. The same two always give the same puzzle.
-import random
+import random { Rng }
 import ./colony { Colony, CrabId, leader }
-import ./dance { Dance, dance_ticks }
+import ./dance { Dance }
 import ./dive { Dive }
 import ./recording
 import ./score { question_count }
@@ -17,7 +17,7 @@ pub type Puzzle {
   pub readonly seed: u32,
   pub readonly colony: Colony,
   pub readonly dances: List<Dance>,
-  first_hiccup: Size,
+  pub readonly first_hiccup: Size,
   pub readonly names: List<Text>,
   // The followers, in the order that they're picked for questions.
   to_ask: List<CrabId>,
@@ -37,9 +37,17 @@ pub fn Puzzle.new(dive: Dive, seed: u32) -> Puzzle {
   first_hiccup = rng.below(recording.hiccup_period)
   dances = recording.record(grown, first_hiccup, edit rng)
   names = rng.sample(crab_names.words().list(), grown.size()).map(name => Text(name))
-  var to_ask = all_but(grown.in_reading_order(), leader)
-  rng.shuffle(edit to_ask)
+  to_ask = shuffled_followers(grown, edit rng)
   Puzzle { dive, seed, colony: grown, dances, first_hiccup, names, to_ask }
+}
+
+fn shuffled_followers(crabs: Colony, edit rng: Rng) -> List<CrabId> {
+  claim result.size == crabs.size() - 1 and result.all_distinct(crab => crab)
+  claim every crab in result { crab != leader and crab < crabs.size() }
+
+  var followers = all_but(crabs.in_reading_order(), leader)
+  rng.shuffle(edit followers)
+  followers
 }
 
 // The accused is never asked about, since that would show that it isn't the leader. The questions
@@ -57,20 +65,9 @@ pub fn Puzzle.crabs_to_ask(self, accused: CrabId) -> List<CrabId> {
 fn all_but(crabs: [CrabId], left_out: CrabId) -> List<CrabId> {
   proved require crabs.all_distinct(crab => crab)
   claim result.size == crabs.size - Int(crabs.has(left_out))
+  claim result.all_distinct(crab => crab)
 
   crabs.filter(crab => crab != left_out)
-}
-
-// The reveal plays each crab ahead by its lag. Every crab then has the leader's rhythm.
-pub proof fn lines_up(shown: Puzzle, crab: CrabId, tick: Int) {
-  require crab < shown.colony.size() and 0 <= tick < dance_ticks
-
-  spec ahead = (tick + shown.colony.lag(crab)).floor_mod(dance_ticks)
-  claim shown.dances[crab][ahead].rhythm == shown.dances[leader][tick].rhythm
-
-  decreases crab
-
-  if shown.colony.model_of(crab) is some(model) { lines_up(shown, model, tick) }
 }
 
 test "a seed decides the whole puzzle" {

@@ -10,6 +10,10 @@ const max_slip = 5
 pub const hiccup_period = 100
 const hiccup_jerk = 35
 
+// Hiccups are handed down, so they tell a crab's model from its other neighbors. For that, no two
+// crabs may hiccup at the same point of the leader's dance. Steps of 38 reach 50 different points.
+const hiccup_step = 38
+
 type Slip = Int where -max_slip <= it <= max_slip
 
 // Returns each crab's dance. `first_hiccup` is the tick of the leader's first.
@@ -33,10 +37,22 @@ pub fn record(crabs: Colony, first_hiccup: Size, edit rng: Rng) -> List<Dance> {
 // There's a dance for each crab, and each follower's is a copy of its own model's.
 pub spec fn is_recording(dances: [Dance], crabs: Colony, first_hiccup: Size) -> Bool {
   dances.size == crabs.size() and every id, crab in crabs.crabs {
+    hiccup = (hiccup_point(id, first_hiccup) + crabs.exact_lag(id)) % hiccup_period
     if crab.link is some(link) {
-      is_copy(dances[id], dances[link.model], link.delay, hiccup_tick(crabs, id, first_hiccup))
+      is_copy(dances[id], dances[link.model], link.delay, hiccup)
+    } else {
+      hiccups_only_at(dances[id], hiccup)
     }
   }
+}
+
+// The first tick of the leader's dance to which this crab adds a hiccup.
+pub spec fn hiccup_point(id: CrabId, first_hiccup: Size) -> Int {
+  (first_hiccup + id * hiccup_step) % hiccup_period
+}
+
+spec fn hiccups_only_at(poses: Dance, hiccup: Int) -> Bool {
+  every tick in 0..dance_ticks { poses[tick].is_hiccup == (tick % hiccup_period == hiccup) }
 }
 
 // At every tick but those of its own hiccup, a follower does nearly what its model did `delay`
@@ -100,8 +116,6 @@ fn jerk(height: Height) -> Height {
   if height > 50 { height - hiccup_jerk } else { height + hiccup_jerk }
 }
 
-// Hiccups are handed down, so they tell a crab's model from its other neighbors. For that, no two
-// crabs may hiccup at the same point of the leader's dance. Steps of 38 reach 50 different points.
 fn hiccup_tick(crabs: Colony, id: CrabId, first_hiccup: Size) -> Int {
-  (first_hiccup + id * 38 + crabs.lag(id)) % hiccup_period
+  (first_hiccup + id * hiccup_step + crabs.lag(id)) % hiccup_period
 }

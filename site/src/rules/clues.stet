@@ -1,0 +1,94 @@
+// What a puzzle's dances show, once each crab is played ahead by its lag as it is in the reveal.
+import ./colony { CrabId, leader }
+import ./dance { Pose, dance_ticks }
+import ./puzzle { Puzzle }
+import ./recording { hiccup_period }
+
+// A crab's pose when the move that the leader made at this tick reaches it.
+spec fn lined_up(shown: Puzzle, crab: CrabId, tick: Int) -> Pose {
+  shown.dances[crab][(tick + shown.colony.exact_lag(crab)).floor_mod(dance_ticks)]
+}
+
+// Every crab has the leader's rhythm.
+pub proof fn lines_up(shown: Puzzle, crab: CrabId, tick: Int) {
+  require crab < shown.colony.size() and 0 <= tick < dance_ticks
+  claim lined_up(shown, crab, tick).rhythm == shown.dances[leader][tick].rhythm
+  decreases crab
+
+  if shown.colony.crabs[crab].link is some(link) {
+    lines_up(shown, link.model, tick)
+    looks_back(tick + shown.colony.exact_lag(link.model), link.delay)
+  }
+}
+
+// A crab has all of another's hiccups just when that other is on its chain from the leader. So no
+// crab on another branch can pass for its model.
+pub proof fn hiccups_show_the_chain(shown: Puzzle, crab: CrabId, other: CrabId) {
+  require crab < shown.colony.size() and other < shown.colony.size()
+  claim shown.colony.chain_to(crab).has(other) == every tick in 0..dance_ticks {
+    if lined_up(shown, other, tick).is_hiccup { lined_up(shown, crab, tick).is_hiccup }
+  }
+
+  has_own_hiccup_of(shown, other, other)
+  has_own_hiccup_of(shown, crab, other)
+  if shown.colony.chain_to(crab).has(other) {
+    prove every tick in 0..dance_ticks {
+      if lined_up(shown, other, tick).is_hiccup { lined_up(shown, crab, tick).is_hiccup }
+    } by {
+      is_handed_down(shown, crab, other, tick)
+    }
+  }
+}
+
+spec fn own_hiccup(shown: Puzzle, crab: CrabId) -> Int {
+  recording.hiccup_point(crab, shown.first_hiccup)
+}
+
+// A crab has its model's hiccups and its own.
+proof fn adds_one_hiccup(shown: Puzzle, crab: CrabId, tick: Int) {
+  require crab < shown.colony.size() and 0 <= tick < dance_ticks
+  claim lined_up(shown, crab, tick).is_hiccup
+    == (tick % hiccup_period == own_hiccup(shown, crab)
+      or (shown.colony.model_of(crab) is some(model) and lined_up(shown, model, tick).is_hiccup))
+
+  keeps_time(tick, own_hiccup(shown, crab), shown.colony.exact_lag(crab))
+  if shown.colony.crabs[crab].link is some(link) {
+    looks_back(tick + shown.colony.exact_lag(link.model), link.delay)
+  }
+}
+
+proof fn has_own_hiccup_of(shown: Puzzle, crab: CrabId, other: CrabId) {
+  require crab < shown.colony.size() and other < shown.colony.size()
+  claim lined_up(shown, crab, own_hiccup(shown, other)).is_hiccup
+    == shown.colony.chain_to(crab).has(other)
+  decreases crab
+
+  adds_one_hiccup(shown, crab, own_hiccup(shown, other))
+  prove (own_hiccup(shown, crab) == own_hiccup(shown, other)) == (crab == other)
+  if shown.colony.model_of(crab) is some(model) { has_own_hiccup_of(shown, model, other) }
+}
+
+proof fn is_handed_down(shown: Puzzle, crab: CrabId, other: CrabId, tick: Int) {
+  require crab < shown.colony.size() and 0 <= tick < dance_ticks
+  require shown.colony.chain_to(crab).has(other)
+  claim if lined_up(shown, other, tick).is_hiccup { lined_up(shown, crab, tick).is_hiccup }
+  decreases crab
+
+  adds_one_hiccup(shown, crab, tick)
+  if crab != other and shown.colony.model_of(crab) is some(model) {
+    is_handed_down(shown, model, other, tick)
+  }
+}
+
+// Going ahead by a delay and looking back by it cancel out, even across the end of the dance.
+proof fn looks_back(tick: Int, delay: Int) {
+  claim ((tick + delay).floor_mod(dance_ticks) - delay).floor_mod(dance_ticks)
+    == tick.floor_mod(dance_ticks)
+}
+
+// A dance is a whole number of hiccup periods, so the hiccups keep time as it starts over.
+proof fn keeps_time(tick: Int, hiccup: Int, lag: Int) {
+  require tick >= 0 and hiccup >= 0 and lag >= 0
+  claim ((tick + lag).floor_mod(dance_ticks) % hiccup_period == (hiccup + lag) % hiccup_period)
+    == (tick % hiccup_period == hiccup % hiccup_period)
+}
