@@ -1,0 +1,102 @@
+// The delays that the reveal paints, read back from the canvases' pixels.
+import test_tabs { BrowserTab, css, wait }
+import ./digits
+import ./helpers { center_of, crab_named, give_up, next_frames, open_colony }
+
+with test_tabs
+
+// Each model, follower and delay in the tree that helpers.tests draws.
+const glow_links: List<(Text, Text, Int)> = [
+  ("Lint", "Fern", 9), ("Fern", "Rita", 7), ("Rita", "Zed", 6), ("Zed", "Ida", 8),
+  ("Fern", "Otto", 5), ("Fern", "Tuft", 9), ("Tuft", "Kiwa", 5), ("Kiwa", "Clem", 5),
+  ("Kiwa", "Echo", 5), ("Echo", "Ned", 5), ("Ned", "Iggy", 7), ("Ned", "Dot", 6),
+  ("Dot", "Pip", 8), ("Dot", "Flo", 8), ("Lint", "Olaf", 7), ("Olaf", "Wisp", 9),
+  ("Wisp", "Una", 7), ("Una", "Vera", 9), ("Vera", "Silt", 9), ("Silt", "Fuzz", 9),
+  ("Fuzz", "Dune", 9), ("Wisp", "Suki", 8), ("Suki", "Cleo", 5),
+]
+
+// The screen is a sharp one, on which the digits have enough pixels to be told apart.
+fn revealed(dive: Str = "glow") -> BrowserTab {
+  tab = open_colony(dive: dive, tick: 280)
+  tab.resize(1600, 1000, pixel_ratio: 2.0)
+  give_up(tab, "Kiwa")
+  wait(3s)
+  tab
+}
+
+// How many pixels there are in each of the picture's units.
+fn unit(tab: BrowserTab) -> F64 { tab.bounding_box(css(".crabs")).width / 1000.0 }
+
+// An arrow's delay is midway between the two shells, less half of the arrow's head.
+fn delay_place(tab: BrowserTab, model: Str, follower: Str) -> (F64, F64) {
+  (from, to) = (center_of(tab, model), center_of(tab, follower))
+  spacing = tab.bounding_box(crab_named(follower)).width / 0.86
+  (across, down) = (to.0 - from.0, to.1 - from.1)
+  share = 0.5 - 6.0 * unit(tab) / across.hypot(down)
+  (from.0 + across * share, from.1 + down * share + 0.09 * spacing)
+}
+
+fn on_arrow(tab: BrowserTab, model: Str, follower: Str) -> Text {
+  (x, y) = delay_place(tab, model, follower)
+  digits.read_text(
+    tab,
+    css(".crabs"),
+    x,
+    y,
+    13.0 * unit(tab),
+    0.7,
+    color => color.a == 255 and color.g < 90,
+  )
+}
+
+test "each arrow is painted with its link's delay, on the seafloor and in the family tree" {
+  set_time_limit(240s)
+  tab = revealed()
+  tab.click(each("Seafloor", "Family tree"))
+  wait(2s)
+  expect glow_links.map(link => on_arrow(tab, link.0, link.1)) == glow_links.map(link => "{link.2}")
+}
+
+// The label beside the change of rhythm that a row had this many ticks ago.
+fn on_trace(tab: BrowserTab, row: Int, ticks_ago: Int) -> Text {
+  scale = tab.bounding_box(css(".ribbons")).width / 366.0
+  (x, y) = ((375.0 - 3.0 * F64(ticks_ago)) * scale, (48.0 * F64(row) + 7.0) * scale)
+  digits.read_text(tab, css(".ribbons"), x, y, 11.0 * scale, 2.0, color => color.a > 150)
+}
+
+// `changes` has how many ticks ago each row changed its rhythm, from the top row down.
+fn on_traces(tab: BrowserTab, changes: [Int]) -> List<Text> {
+  next_frames()
+  List.filled_by(changes.size, row => on_trace(tab, row, changes[row]))
+}
+
+test "each change in a follower's trace is painted with its own delay, and none in the leader's" {
+  set_time_limit(240s)
+  tab = revealed()
+  tab.click(crab_named("Ida"))
+  expect on_traces(tab, [93, 84, 77, 71, 63]) == ["", "+9", "+7", "+6", "+8"]
+  expect on_traces(tab, [37, 28, 21, 15]) == ["", "+9", "+7", "+6"]
+  tab.click(crab_named("Lint"))
+  expect on_traces(tab, [37, 28, 30]) == ["", "+9", "+7"]
+}
+
+test "the traces' digits go when the delays are taken out, and come back with them" {
+  set_time_limit(240s)
+  tab = revealed()
+  tab.click("Take out the delays")
+  wait(2s)
+  expect on_trace(tab, 3, 37) == "" and on_trace(tab, 3, 14) == ""
+  tab.click("Take out the delays")
+  wait(2s)
+  expect on_traces(tab, [37, 28, 19, 14]) == ["", "+9", "+9", "+5"]
+}
+
+// In Abyss, one chain is Dot ─ Gus 4 ─ Rex 5 ─ Lulu 2 ─ Basil 3, and Dot changes at tick 232.
+test "the shorter delays of the deepest dive are painted too" {
+  set_time_limit(240s)
+  tab = revealed(dive: "abyss")
+  tab.click(crab_named("Basil"))
+  expect on_traces(tab, [48, 44, 39, 37, 34]) == ["", "+4", "+5", "+2", "+3"]
+  chain = ["Dot", "Gus", "Rex", "Lulu", "Basil"]
+  expect List.filled_by(4, i => on_arrow(tab, chain[i], chain[i + 1])) == ["4", "5", "2", "3"]
+}
