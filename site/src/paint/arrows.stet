@@ -58,10 +58,13 @@ pub fn paint(pen: Pen, all: [Arrow], arranged: Layout) {
 
   for arrow in all {
     delay = arrow.delay else continue
-    (from, to) = ends(arrow, arranged)
-    middle = from.toward(to - direction(from, to) * head_length, 0.5)
-    if arrow.drawn > 0.6 { paint_delay(pen, arrow.kind, middle, delay) }
+    if arrow.drawn > 0.6 { paint_delay(pen, arrow.kind, middle(arrow, arranged), delay) }
   }
+}
+
+fn middle(arrow: Arrow, arranged: Layout) -> Point {
+  (from, to) = ends(arrow, arranged)
+  from.toward(to - direction(from, to) * head_length, 0.5)
 }
 
 // Two crabs may be at the same point as they walk past each other.

@@ -1,5 +1,7 @@
 // The delays that the reveal paints, read back from the canvases' pixels.
-import test_tabs { BrowserTab, css, wait }
+import test_tabs { BoundingBox, BrowserTab, css, wait }
+import ../rules/dive { Dive }
+import ../rules/puzzle { Puzzle }
 import ./digits
 import ./helpers { center_of, crab_named, give_up, next_frames, open_colony }
 
@@ -16,10 +18,10 @@ const glow_links: List<(Text, Text, Int)> = [
 ]
 
 // The screen is a sharp one, on which the digits have enough pixels to be told apart.
-fn revealed(dive: Str = "glow") -> BrowserTab {
+fn revealed(dive: Str = "glow", accused: Str = "Kiwa") -> BrowserTab {
   tab = open_colony(dive: dive, tick: 280)
   tab.resize(1600, 1000, pixel_ratio: 2.0)
-  give_up(tab, "Kiwa")
+  give_up(tab, accused)
   wait(3s)
   tab
 }
@@ -55,6 +57,40 @@ test "each arrow is painted with its link's delay, on the seafloor and in the fa
   tab.click(each("Seafloor", "Family tree"))
   wait(2s)
   expect glow_links.map(link => on_arrow(tab, link.0, link.1)) == glow_links.map(link => "{link.2}")
+}
+
+fn links_in(dive: Dive) -> List<(Text, Text)> {
+  shown = Puzzle(dive, 7)
+  shown.colony.in_reading_order().filter_map(crab => {
+    some((shown.names[try shown.colony.model_of(crab)], shown.names[crab]))
+  })
+}
+
+// Every name counts, since each one shows when its crab is picked.
+test "no name or flag lies over an arrow's delay" {
+  set_time_limit(120s)
+  dive = each(Dive.all)
+  tab = revealed(dive: dive.name, accused: "Zed")
+  tab.resize(1280, 800)
+  tab.click(each("Seafloor", "Family tree"))
+  wait(2s)
+  picture = tab.bounding_box(css(".crabs"))
+  covers = tab.bounding_boxes(css(".flag, .marker .name"))
+  expect covers.size == dive.crab_count + 2
+  (width, height) = (8.0 * unit(tab), 10.0 * unit(tab))
+  hidden = links_in(dive).filter(link => {
+    (x, y) = delay_place(tab, link.0, link.1)
+    digit = BoundingBox {
+      x: picture.x + x - width / 2.0,
+      y: picture.y + y - height / 2.0,
+      width,
+      height,
+    }
+
+    covers.any(cover => cover.overlaps(digit))
+  })
+
+  expect hidden == []
 }
 
 // The label beside the change of rhythm that a row had this many ticks ago.

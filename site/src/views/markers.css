@@ -38,6 +38,10 @@
 .named .name, .marker:has(.flag) .name, .marker:focus-visible .name { opacity: 1 }
 .marker[aria-pressed="true"] .name { background: #fff3e0; color: #1a1208 }
 
+/* The arrows' delays lie just where a ring and the foot of a name would be. */
+.revealed .marker[aria-pressed="true"] { box-shadow: none; background: rgb(255 243 224 / 0.14) }
+.revealed .name { top: 89%; translate: -50% -100%; line-height: 1.25 }
+
 /* In the family tree, a name below its crab would hide a delay. */
 .family-tree .name { top: 60%; left: 90%; translate: 0 -50% }
 
@@ -56,6 +60,9 @@
 .flag :global(svg) { width: 66%; height: 66% }
 .crown { bottom: 56%; background: #ffd646; box-shadow: 0 0 16px #ffd646 }
 .accused { bottom: 86%; rotate: 180deg; background: #fff3e0 }
+
+/* In the family tree, a flag above its crab would hide a delay too. */
+.family-tree .accused { inset: 60% 90% auto auto; translate: 0 -50%; rotate: 90deg }
 
 @media (hover: hover) {
   .marker[aria-pressed="false"]:enabled:hover { box-shadow: 0 0 0 1.5px rgb(255 243 224 / 0.45) }
