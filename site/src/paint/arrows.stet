@@ -32,6 +32,13 @@ pub fn of_mistakes(played: Round) -> List<Arrow> {
 
 // As `growth` goes from 0 to 1, the tree spreads from the leader just as a move does.
 pub fn of_tree(crabs: Colony, picked: [CrabId], growth: F64) -> List<Arrow> {
+  claim every arrow in result {
+    arrow.follower < crabs.size()
+      and crabs.crabs[arrow.follower].link is some(link)
+      and arrow.model == link.model
+      and arrow.delay == link.delay
+  }
+
   lags = List.filled_by(crabs.size(), id => crabs.lag(id))
   reached = growth * F64(lags.max() else 0)
   var found = List<Arrow>()
