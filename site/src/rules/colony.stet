@@ -54,6 +54,12 @@ pub fn Colony.model_of(self, id: CrabId) -> CrabId? {
 }
 
 pub fn Colony.are_neighbors(self, a: CrabId, b: CrabId) -> Bool {
+  require a < @size() and b < @size()
+  claim never panics
+
+  // Being neighbors goes both ways.
+  claim result == @crabs[b].spot.touches(@crabs[a].spot)
+
   @crabs[a].spot.touches(@crabs[b].spot)
 }
 

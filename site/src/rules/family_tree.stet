@@ -27,6 +27,7 @@ pub fn of(crabs: Colony) -> Layout {
 // A crab that nobody copies takes the next column, and any other is centered over its branch.
 // Returns the first column that's still free.
 fn place_branch(crabs: Colony, crab: CrabId, first: F64, edit columns: List<F64>) -> F64 {
+  claim terminates
   decreases crabs.size() - crab
 
   var next = first

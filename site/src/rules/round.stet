@@ -81,7 +81,11 @@ pub fn Round.place_lamp(edit self, crab: CrabId) {
 pub fn Round.accuse(edit self, crab: CrabId) {
   require crab < @puzzle.colony.size()
   claim identical(self, Round { ..old self, phase: @phase, questions: @questions })
-  claim if old @phase is :watching { @phase == :linking(crab) } else { identical(self, old self) }
+  claim if old @phase is :watching {
+    @phase == :linking(crab) and every question in @questions { question.answer is none }
+  } else {
+    identical(self, old self)
+  }
 
   if @phase is not :watching { return }
   @questions = @puzzle.crabs_to_ask(crab).map(other => Question { crab: other })
