@@ -15,10 +15,7 @@ pub proof fn lines_up(shown: Puzzle, crab: CrabId, tick: Int) {
   claim lined_up(shown, crab, tick).rhythm == shown.dances[leader][tick].rhythm
   decreases crab
 
-  if shown.colony.crabs[crab].link is some(link) {
-    lines_up(shown, link.model, tick)
-    looks_back(tick + shown.colony.exact_lag(link.model), link.delay)
-  }
+  if shown.colony.crabs[crab].link is some(link) { lines_up(shown, link.model, tick) }
 }
 
 // A crab has all of another's hiccups just when that other is on its chain from the leader. So no
@@ -30,6 +27,8 @@ pub proof fn hiccups_show_the_chain(shown: Puzzle, crab: CrabId, other: CrabId) 
   }
 
   has_own_hiccup_of(shown, other, other)
+
+  // If the other isn't on the chain, the hiccup that it adds is one that this crab lacks.
   has_own_hiccup_of(shown, crab, other)
   if shown.colony.chain_to(crab).has(other) {
     prove every tick in 0..dance_ticks {
@@ -50,21 +49,18 @@ proof fn adds_one_hiccup(shown: Puzzle, crab: CrabId, tick: Int) {
   claim lined_up(shown, crab, tick).is_hiccup
     == (tick % hiccup_period == own_hiccup(shown, crab)
       or (shown.colony.model_of(crab) is some(model) and lined_up(shown, model, tick).is_hiccup))
-
-  keeps_time(tick, own_hiccup(shown, crab), shown.colony.exact_lag(crab))
-  if shown.colony.crabs[crab].link is some(link) {
-    looks_back(tick + shown.colony.exact_lag(link.model), link.delay)
-  }
 }
 
+// The hiccup that a crab adds turns up in its own branch, and nowhere else.
 proof fn has_own_hiccup_of(shown: Puzzle, crab: CrabId, other: CrabId) {
   require crab < shown.colony.size() and other < shown.colony.size()
   claim lined_up(shown, crab, own_hiccup(shown, other)).is_hiccup
     == shown.colony.chain_to(crab).has(other)
   decreases crab
 
-  adds_one_hiccup(shown, crab, own_hiccup(shown, other))
+  // No two crabs add a hiccup at the same point of the dance.
   prove (own_hiccup(shown, crab) == own_hiccup(shown, other)) == (crab == other)
+
   if shown.colony.model_of(crab) is some(model) { has_own_hiccup_of(shown, model, other) }
 }
 
@@ -78,17 +74,4 @@ proof fn is_handed_down(shown: Puzzle, crab: CrabId, other: CrabId, tick: Int) {
   if crab != other and shown.colony.model_of(crab) is some(model) {
     is_handed_down(shown, model, other, tick)
   }
-}
-
-// Going ahead by a delay and looking back by it cancel out, even across the end of the dance.
-proof fn looks_back(tick: Int, delay: Int) {
-  claim ((tick + delay).floor_mod(dance_ticks) - delay).floor_mod(dance_ticks)
-    == tick.floor_mod(dance_ticks)
-}
-
-// A dance is a whole number of hiccup periods, so the hiccups keep time as it starts over.
-proof fn keeps_time(tick: Int, hiccup: Int, lag: Int) {
-  require tick >= 0 and hiccup >= 0 and lag >= 0
-  claim ((tick + lag).floor_mod(dance_ticks) % hiccup_period == (hiccup + lag) % hiccup_period)
-    == (tick % hiccup_period == hiccup % hiccup_period)
 }

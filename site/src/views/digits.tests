@@ -6,12 +6,23 @@ const samples_per_em = 18.0
 
 // Reads the line of text that's centered on (x, y), from left to right. It's `ems` wide, and an em
 // is `font_size` pixels. A mark that isn't shaped like a digit or a plus reads as "?".
-pub fn read_text(tab: BrowserTab, canvas: Str, x: F64, y: F64, font_size: F64, ems: F64, is_ink: fn(TestColor) -> Bool) -> Text {
+pub fn read_text(
+  tab: BrowserTab,
+  canvas: Str,
+  x: F64,
+  y: F64,
+  font_size: F64,
+  ems: F64,
+  is_ink: fn(TestColor) -> Bool,
+) -> Text {
   step = font_size / samples_per_em
   reach = (ems * samples_per_em / 2.0).round().to_int_clamped()
   var text = "", mark = List<List<Bool>>()
   for across in -reach..=reach {
-    column = List.filled_by(17, down => is_ink(tab.color_at(canvas, x + F64(across) * step, y + F64(down - 8) * step)))
+    column = List.filled_by(
+      17,
+      down => is_ink(tab.color_at(canvas, x + F64(across) * step, y + F64(down - 8) * step)),
+    )
     if column.has(true) { mark.push(column) }
     if not mark.is_empty() and (across == reach or not column.has(true)) {
       text.add(recognize(mark))
@@ -25,11 +36,15 @@ pub fn read_text(tab: BrowserTab, canvas: Str, x: F64, y: F64, font_size: F64, e
 // Digits are told apart by their hollows, from the top down. A 6, for instance, has one that's open
 // to the right, above one that's closed. A mark is a list of columns, each with some ink.
 fn recognize(mark: [List<Bool>]) -> Str {
-  lowest = mark.map(column => column.find_last_where(is_ink => is_ink) else panic("a column is blank"))
+  lowest =
+    mark.map(column => column.find_last_where(is_ink => is_ink) else panic("a column is blank"))
   is_foot = lowest.map(row => row == lowest.max())
 
   // A slanting stroke can fill a hollow in any one column, so several near the middle are tried.
-  found = List.filled_by(mark.size / 3 + 1, i => hollows(mark, mark.size / 3 + i)).max_by(them => them.size) else []
+  found = List
+      .filled_by(mark.size / 3 + 1, i => hollows(mark, mark.size / 3 + i))
+      .max_by(them => them.size)
+    else []
   match found {
     [] => if lowest.first() == lowest.last() and not is_foot[0] { "+" } else { "1" }
     [:closed] => if is_foot[..mark.size / 2].has(true) { "0" } else { "4" }
@@ -47,9 +62,9 @@ fn recognize(mark: [List<Bool>]) -> Str {
 type Hollow = closed | open_left | open_right | open_through
 
 table hollow(has_left_wall: Bool, has_right_wall: Bool) -> Hollow {
-  true | true => :closed
-  false | true => :open_left
-  true | false => :open_right
+  true  | true  => :closed
+  false | true  => :open_left
+  true  | false => :open_right
   false | false => :open_through
 }
 
@@ -59,7 +74,9 @@ fn hollows(mark: [List<Bool>], across: Int) -> List<Hollow> {
   var found = List<Hollow>()
   for i in 1..inked.size {
     (from, to) = (inked[i - 1] + 1, inked[i])
-    if from < to { found.push(hollow(is_wall(mark[..across], from, to), is_wall(mark[across..], from, to))) }
+    if from < to {
+      found.push(hollow(is_wall(mark[..across], from, to), is_wall(mark[across..], from, to)))
+    }
   }
 
   found

@@ -7,7 +7,12 @@ import ../state/game
 pub view Markers(arranged: Layout, is_family_tree: Bool) {
   live crabs = game.shown.colony.in_reading_order()
 
-  <div class.revealed={game.is_revealed} class.family-tree={is_family_tree} role="group" aria-label="Crabs">
+  <div
+    class.revealed={game.is_revealed}
+    class.family-tree={is_family_tree}
+    role="group"
+    aria-label="Crabs"
+  >
     for crab in @crabs {
       <Marker crab={crab} place={arranged.places[crab]} size={arranged.spacing}/>
     }
