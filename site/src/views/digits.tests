@@ -5,7 +5,7 @@ import test_tabs { BrowserTab, TestColor }
 const samples_per_em = 18.0
 
 // Reads the line of text that's centered on (x, y), from left to right. It's `ems` wide, and an em
-// is `font_size` pixels. A mark that isn't shaped like a digit or a plus reads as "?".
+// is `font_size` pixels. It knows the plus and the digits 2 to 9, which are all that a dive uses.
 pub fn read_text(
   tab: BrowserTab,
   canvas: Str,
@@ -46,8 +46,8 @@ fn recognize(mark: [List<Bool>]) -> Str {
       .max_by(them => them.size)
     else []
   match found {
-    [] => if lowest.first() == lowest.last() and not is_foot[0] { "+" } else { "1" }
-    [:closed] => if is_foot[..mark.size / 2].has(true) { "0" } else { "4" }
+    [] => if lowest.first() == lowest.last() and not is_foot[0] { "+" } else { "?" }
+    [:closed] => if is_foot[..mark.size / 2].has(true) { "?" } else { "4" }
     [:open_left, :open_right] => "2"
     [:open_left, :open_left] => "3"
     [:open_right, :open_left] => "5"
