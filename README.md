@@ -17,23 +17,42 @@ It's written in Stet, whose pages are experimental, and has only been tried in C
 
 ## The rules
 
-These are **proved**, of the code in site/src/rules, for every call that returns:
+These are **proved**, for every call that returns. The proofs are of site/src/rules and the tree's list of arrows. They stop short of what the page passes to that code, and of what it draws with the answers.
 
-- A colony has exactly one leader, and every other crab copies one neighbor. Which spots count as neighbors is only tested.
+The colony:
+
+- It has exactly one leader, and every other crab copies one neighbor, which is a crab on one of the six spots around it.
 - No chain is circular: from any crab, the links lead to the leader without meeting a crab twice.
-- Every delay is a positive whole number of ticks.
-- At every tick, a follower has the rhythm that its model had one delay before. Each claw is within 5 parts in 100 of where the model's was, except at the follower's own hiccup, which is one tick in 100.
-- An accusation's credit goes by its number of copying links from the leader. The leader earns 50, a wrong guess earns less but always something, and a nearer guess never earns less than a further one. The amounts are only tested: 30, 20, 10 and 5 for one to four links, and 2 beyond that.
-- The total is that credit plus 10 for each right link, and is 100 just when every guess is right.
-- An accusation is final, an answer has to be a neighbor, and no answer changes after the reveal.
+- Every delay is a positive whole number of ticks, within its dive's range.
+- A crab's lag behind the leader is the sum of the delays along its chain.
 
-A colony grows at random, and that each newcomer has a free spot beside its model is checked on every call.
+The dances, in every puzzle:
+
+- At every tick, a follower has the rhythm that its model had one delay before, by the same links that the guesses are scored by. Each claw is within 5 parts in 100 of where the model's was, except at the follower's own hiccup, which is one tick in 100.
+- Played ahead by its lag, every crab has the leader's rhythm at every tick.
+- Played that way, a crab has all of another's hiccups just when that other is on its chain from the leader.
+
+A round:
+
+- An accusation brings five unanswered questions, about five different crabs. None is the leader or the accused.
+- Between the accusation and the reveal, any neighbor is accepted as an answer, and no other crab is. The other four answers stay as they were.
+- An accusation is final, no move changes the puzzle, and nothing changes after the reveal. No more lamps are placed than the dive has.
+- An accusation's credit goes by its number of copying links from the leader: 50 for the leader, 30, 20, 10 and 5 for one to four links, and 2 beyond that.
+- A round has a total just when it's been revealed. That's the credit plus 10 for each right link, and is 100 just when every guess is right.
+- Each arrow that's listed for the tree is a real link, with that link's delay. That no link is left out is only tested.
+
+These are **checked on every call**, by a panic, and the tests have never met one:
+
+- A colony grows at random until it has filled its map. That it doesn't get stuck first isn't proved.
+- A crab that the page accuses, or a question that it answers, is one that the round has.
 
 These are **only tested**:
 
-- A colony fills its map, and its leader can be anywhere.
-- The puzzle is fair. A solver that sees only the dances and the spots finds every link and delay, by the clue that the page gives. The questions are never about the leader or the accused.
-- All that the page does and shows. The page tests play a known colony, and read back its scores and lists, and the pixels of its crabs, traces and arrows. The digits that are painted on the canvases aren't read back, though the delays that they come from are.
+- The puzzle is fair. A solver that sees only the dances and the spots finds every link and delay by the clue that the page gives, in each dive's first 200 puzzles and for generated seeds. Playing by that clue scores 100.
+- The leader can be anywhere, its rhythm changes twelve times a minute, no copy is perfect, and each crab has a name of its own.
+- Which crabs a lamp lights, and the order of the questions.
+- All that the page does and shows. The page tests play a known colony, and read back its scores and lists, and the pixels of its crabs, traces and arrows.
+- The delays that are painted on the arrows and the traces, which the tests read back by the shapes of their digits. That no name or flag covers one is tested for one colony in each dive, in a desktop's window. On a phone the arrows' digits are tiny, and names can cover them, but the Claws tab gives each delay as text.
 
 ## The code
 
