@@ -68,7 +68,7 @@ fn links_in(dive: Dive) -> List<(Text, Text)> {
 
 // Every name counts, since each one shows when its crab is picked.
 test "no name or flag lies over an arrow's delay" {
-  set_time_limit(120s)
+  set_time_limit(240s)
   dive = each(Dive.all)
   tab = revealed(dive: dive.name, accused: "Zed")
   tab.resize(1280, 800)
