@@ -83,3 +83,28 @@ test "the reveal draws the tree, the chain to the accused and the wrong guesses"
   tab.click(crab_named("Cleo"))
   expect color_between(tab, "Wisp", "Suki") == amber and color_between(tab, "Fern", "Tuft") == gray
 }
+
+// Whether any red shows around the point halfway between two crabs' shells.
+fn has_red_between(tab: BrowserTab, one: Str, other: Str) -> Bool {
+  (from, to) = (center_of(tab, one), center_of(tab, other))
+  drop = 0.09 * tab.bounding_box(crab_named(one)).width / 0.86
+  (x, y) = ((from.0 + to.0) / 2.0, (from.1 + to.1) / 2.0 + drop)
+  for across in -12..=12 {
+    for down in -12..=12 by 2 {
+      color = tab.color_at(css(".crabs"), x + F64(across), y + F64(down))
+      if color.a > 200 and color.r > 200 and color.g < 100 { return true }
+    }
+  }
+
+  false
+}
+
+test "a wrong guess shows even if the real link runs the other way between the same two crabs" {
+  set_time_limit(120s)
+  tab = open_colony()
+  play(tab, "Lint", ["Rita", "Fern", "Rita", "Kiwa", "Echo"])
+  tab.click(each("Seafloor", "Family tree"))
+  wait(3s)
+  expect has_red_between(tab, "Rita", "Fern")
+  expect not has_red_between(tab, "Kiwa", "Clem")
+}
