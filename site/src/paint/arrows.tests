@@ -27,3 +27,30 @@ test "no delay's disk covers another's digit" (dive: Dive, seed: u32) {
     }
   }
 }
+
+// With its outline, the thickest shaft reaches 3.6 to either side.
+fn is_under(point: Point, arrow: Arrow, arranged: Layout) -> Bool {
+  (from, to) = ends(arrow, arranged)
+  (along, offset) = (direction(from, to), point - from)
+  nearest =
+    from + along * (offset.x * along.x + offset.y * along.y).clamp(0.0, from.distance_to(to))
+  point.distance_to(nearest) < 3.6 or point.distance_to(middle(arrow, arranged)) < 8.5
+}
+
+test "whichever neighbor is guessed, the tree leaves some of a red arrow in sight" (
+  dive: Dive,
+  seed: u32,
+  asked: u8,
+) {
+  shown = Puzzle(dive, seed)
+  tree = of_tree(shown.colony, [], 1.0)
+  follower = 1 + Int(asked) % (dive.crab_count - 1)
+  for arranged in [layout.on_seafloor(shown), family_tree.of(shown.colony)] {
+    for model in shown.colony.neighbors_of(follower) {
+      if shown.colony.model_of(follower) == model { continue }
+      (from, to) = ends(Arrow { model, follower, kind: :mistake }, arranged)
+      points = List.filled_by(20, step => from.toward(to, F64(step) / 19.0))
+      expect points.count(point => not tree.any(link => is_under(point, link, arranged))) >= 5
+    }
+  }
+}
