@@ -8,11 +8,12 @@ import ./brush { Pen }
 const ink = "#07111c"
 const head_length = 12.0
 
-pub table Kind | color: Str | thickness: F64 {
-  guess        | "#fff3e0"  | 3.2
-  mistake      | "#ff5d6c"  | 2.2
-  link         | "#a9c6d9"  | 2.2
-  picked_link  | "#ffab5e"  | 4.2
+// A mistake runs to one side of the line between its crabs, since real links may lie along that.
+pub table Kind | color: Str | thickness: F64 | sidestep: F64 {
+  guess        | "#fff3e0"  | 3.2            | 0.0
+  mistake      | "#ff5d6c"  | 2.2            | 11.0
+  link         | "#a9c6d9"  | 2.2            | 0.0
+  picked_link  | "#ffab5e"  | 4.2            | 0.0
 }
 
 // `drawn` is the share of the arrow's length that shows.
@@ -56,7 +57,7 @@ pub fn of_tree(crabs: Colony, picked: [CrabId], growth: F64) -> List<Arrow> {
 
 // The delays go on last, so that no arrow crosses one out.
 pub fn paint(pen: Pen, all: [Arrow], arranged: Layout) {
-  for arrow in all {
+  for arrow in back_to_front(all) {
     (from, to) = ends(arrow, arranged)
     (tip, along) = (from.toward(to, arrow.drawn), direction(from, to))
     paint_shaft(pen, arrow.kind, from, tip - along * head_length)
@@ -69,6 +70,9 @@ pub fn paint(pen: Pen, all: [Arrow], arranged: Layout) {
   }
 }
 
+// In the family tree, any link may happen to lie where a mistake runs.
+fn back_to_front(all: [Arrow]) -> List<Arrow> { all.sorted_by(arrow => arrow.kind == :mistake) }
+
 fn middle(arrow: Arrow, arranged: Layout) -> Point {
   (from, to) = ends(arrow, arranged)
   from.toward(to - direction(from, to) * head_length, 0.5)
@@ -77,12 +81,15 @@ fn middle(arrow: Arrow, arranged: Layout) -> Point {
 // Two crabs may be at the same point as they walk past each other.
 fn direction(from: Point, to: Point) -> Point { (to - from) / max(from.distance_to(to), 1.0) }
 
+fn quarter_turn(along: Point) -> Point { Point { x: -along.y, y: along.x } }
+
 // An arrow stops short of both shells, which sit a little below their crabs' places.
 fn ends(arrow: Arrow, arranged: Layout) -> (Point, Point) {
   drop = Point { x: 0.0, y: arranged.spacing * 0.09 }
   (from, to) = (arranged.places[arrow.model] + drop, arranged.places[arrow.follower] + drop)
   gap = arranged.spacing * 0.18 / max(from.distance_to(to), arranged.spacing * 0.4)
-  (from.toward(to, gap), to.toward(from, gap))
+  aside = quarter_turn(direction(from, to)) * arrow.kind.sidestep
+  (from.toward(to, gap) + aside, to.toward(from, gap) + aside)
 }
 
 fn paint_shaft(pen: Pen, kind: Kind, from: Point, to: Point) {
@@ -99,7 +106,7 @@ fn paint_shaft(pen: Pen, kind: Kind, from: Point, to: Point) {
 
 fn paint_head(pen: Pen, kind: Kind, tip: Point, along: Point) {
   neck = tip - along * head_length
-  across = Point { x: -along.y, y: along.x } * (3.5 + kind.thickness)
+  across = quarter_turn(along) * (3.5 + kind.thickness)
   brush.path(pen, [neck + across, tip, neck - across])
   pen.stroke_style = ink
   pen.line_width = 3

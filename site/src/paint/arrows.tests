@@ -34,7 +34,19 @@ fn is_under(point: Point, arrow: Arrow, arranged: Layout) -> Bool {
   (along, offset) = (direction(from, to), point - from)
   nearest =
     from + along * (offset.x * along.x + offset.y * along.y).clamp(0.0, from.distance_to(to))
-  point.distance_to(nearest) < 3.6 or point.distance_to(middle(arrow, arranged)) < 8.5
+  point.distance_to(nearest) < 3.6
+}
+
+// How many of 20 points along an arrow are clear of the arrows in front, and of the delays' disks.
+fn points_in_sight(arrow: Arrow, all: [Arrow], arranged: Layout) -> Int {
+  painted = back_to_front(all)
+  in_front = painted[(painted.find(arrow) else panic("the arrow isn't painted")) + 1..]
+  disks = all.filter(other => other.delay is not none).map(other => middle(other, arranged))
+  (from, to) = ends(arrow, arranged)
+  List.filled_by(20, step => from.toward(to, F64(step) / 19.0)).count(point => {
+    disks.all(disk => point.distance_to(disk) >= 8.5)
+      and not in_front.any(other => is_under(point, other, arranged))
+  })
 }
 
 test "whichever neighbor is guessed, the tree leaves some of a red arrow in sight" (
@@ -48,9 +60,14 @@ test "whichever neighbor is guessed, the tree leaves some of a red arrow in sigh
   for arranged in [layout.on_seafloor(shown), family_tree.of(shown.colony)] {
     for model in shown.colony.neighbors_of(follower) {
       if shown.colony.model_of(follower) == model { continue }
-      (from, to) = ends(Arrow { model, follower, kind: :mistake }, arranged)
-      points = List.filled_by(20, step => from.toward(to, F64(step) / 19.0))
-      expect points.count(point => not tree.any(link => is_under(point, link, arranged))) >= 5
+      wrong = Arrow { model, follower, kind: :mistake }
+      expect points_in_sight(wrong, [wrong] + tree, arranged) >= 5
+
+      // Nor does a guess that has a link backward hide any of that link.
+      for link in tree.filter(link => link.model == follower and link.follower == model) {
+        expect points_in_sight(link, [wrong] + tree, arranged)
+          == points_in_sight(link, tree, arranged)
+      }
     }
   }
 }

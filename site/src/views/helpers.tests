@@ -55,13 +55,16 @@ pub fn accuse(tab: BrowserTab, name: Str) {
   tab.click("Accuse {name}")
 }
 
-// The color where the head of an arrow from the model to the follower would be.
-pub fn color_between(tab: BrowserTab, model: Str, follower: Str) -> (Int, Int, Int) {
+// The color where the head of an arrow from the model to the follower would be. A mistake's arrow
+// runs some pixels `aside`, to its right.
+pub fn color_between(tab: BrowserTab, model: Str, follower: Str, aside: F64 = 0.0) -> (Int, Int, Int) {
   (from, to) = (center_of(tab, model), center_of(tab, follower))
   spacing = tab.bounding_box(crab_named(follower)).width / 0.86
   (across, down) = (from.0 - to.0, from.1 - to.1)
   back = (0.18 * spacing + 7.0) / across.hypot(down)
-  color = tab.color_at(css(".crabs"), to.0 + across * back, to.1 + down * back + 0.09 * spacing)
+  side = aside / across.hypot(down)
+  (x, y) = (to.0 + across * back + down * side, to.1 + down * back - across * side)
+  color = tab.color_at(css(".crabs"), x, y + 0.09 * spacing)
   (color.r, color.g, color.b)
 }
 

@@ -77,7 +77,8 @@ test "the reveal draws the tree, the chain to the accused and the wrong guesses"
   expect tab.texts(css(".marker:has(.crown)")) == ["Lint"]
   expect color_between(tab, "Lint", "Fern") == amber and color_between(tab, "Fern", "Tuft") == amber
   expect color_between(tab, "Wisp", "Suki") == gray and color_between(tab, "Fuzz", "Dune") == gray
-  expect color_between(tab, "Rita", "Otto") == red and color_between(tab, "Fern", "Otto") == gray
+  expect color_between(tab, "Rita", "Otto", aside: 9.0) == red
+  expect color_between(tab, "Fern", "Otto") == gray
   expect color_between(tab, "Lint", "Tuft") != amber and color_between(tab, "Lint", "Tuft") != gray
 
   tab.click(crab_named("Cleo"))
