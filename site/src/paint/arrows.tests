@@ -17,15 +17,22 @@ test "half grown, the tree has got as far as a move does in half the time" {
 }
 
 // A disk's radius is 8.5, and a digit reaches 4 to either side of its middle.
+fn expect_delays_apart(crabs: Colony, arranged: Layout) {
+  places = of_tree(crabs, [], 1.0).map(arrow => middle(arrow, arranged))
+  for i, place in places {
+    for other in places[..i] { expect place.distance_to(other) > 12.5 }
+  }
+}
+
 test "no delay's disk covers another's digit" (dive: Dive, seed: u32) {
   shown = Puzzle(dive, seed)
-  tree = of_tree(shown.colony, [], 1.0)
-  for arranged in [layout.on_seafloor(shown), family_tree.of(shown.colony)] {
-    places = tree.map(arrow => middle(arrow, arranged))
-    for i, place in places {
-      for other in places[..i] { expect place.distance_to(other) > 12.5 }
-    }
-  }
+  expect_delays_apart(shown.colony, layout.on_seafloor(shown))
+  expect_delays_apart(shown.colony, family_tree.of(shown.colony))
+}
+
+test "the delays are apart in Abyss's colony 4364, whose family tree is unusually wide" {
+  crabs = Puzzle(:abyss, 4364).colony
+  expect_delays_apart(crabs, family_tree.of(crabs))
 }
 
 // With its outline, the thickest shaft reaches 3.6 to either side.
