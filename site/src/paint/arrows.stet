@@ -73,9 +73,10 @@ pub fn paint(pen: Pen, all: [Arrow], arranged: Layout) {
 // In the family tree, any link may happen to lie where a mistake runs.
 fn back_to_front(all: [Arrow]) -> List<Arrow> { all.sorted_by(arrow => arrow.kind == :mistake) }
 
+// Any nearer to their model, the delays of two followers could overlap in a wide family tree.
 fn middle(arrow: Arrow, arranged: Layout) -> Point {
   (from, to) = ends(arrow, arranged)
-  from.toward(to - direction(from, to) * head_length, 0.5)
+  from.toward(to, 0.5)
 }
 
 // Two crabs may be at the same point as they walk past each other.

@@ -29,13 +29,11 @@ fn revealed(dive: Str = "glow", accused: Str = "Kiwa") -> BrowserTab {
 // How many pixels there are in each of the picture's units.
 fn unit(tab: BrowserTab) -> F64 { tab.bounding_box(css(".crabs")).width / 1000.0 }
 
-// An arrow's delay is midway between the two shells, less half of the arrow's head.
+// An arrow's delay is midway between the two shells.
 fn delay_place(tab: BrowserTab, model: Str, follower: Str) -> (F64, F64) {
   (from, to) = (center_of(tab, model), center_of(tab, follower))
   spacing = tab.bounding_box(crab_named(follower)).width / 0.86
-  (across, down) = (to.0 - from.0, to.1 - from.1)
-  share = 0.5 - 6.0 * unit(tab) / across.hypot(down)
-  (from.0 + across * share, from.1 + down * share + 0.09 * spacing)
+  ((from.0 + to.0) / 2.0, (from.1 + to.1) / 2.0 + 0.09 * spacing)
 }
 
 fn on_arrow(tab: BrowserTab, model: Str, follower: Str) -> Text {
