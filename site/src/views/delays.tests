@@ -40,7 +40,7 @@ fn on_arrow(tab: BrowserTab, model: Str, follower: Str) -> Text {
   (x, y) = delay_place(tab, model, follower)
   digits.read_text(
     tab,
-    css(".crabs"),
+    css(".stage > canvas:last-of-type"),
     x,
     y,
     13.0 * unit(tab),
@@ -101,6 +101,12 @@ test "no name or flag is in front of a delay on a phone" {
   in_front = css(".stage canvas:last-of-type ~ * :is(.flag, .name)")
   covers = if tab.count(in_front) > 0 { tab.bounding_boxes(in_front) } else { [] }
   expect overlapping(tab, Puzzle(:abyss, 7), covers) == []
+}
+
+// The picture's parts are stacked in the page's order, and `on_arrow` reads its last canvas.
+test "the delays are in front of all else in the picture, so nothing can hide one at any size" {
+  tab = revealed()
+  expect tab.count(css(".stage > canvas:last-child")) == 1
 }
 
 // The label beside the change of rhythm that a row had this many ticks ago.
