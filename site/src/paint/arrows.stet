@@ -55,7 +55,6 @@ pub fn of_tree(crabs: Colony, picked: [CrabId], growth: F64) -> List<Arrow> {
   found
 }
 
-// The delays go on last, so that no arrow crosses one out.
 pub fn paint(pen: Pen, all: [Arrow], arranged: Layout) {
   for arrow in back_to_front(all) {
     (from, to) = ends(arrow, arranged)
@@ -63,7 +62,10 @@ pub fn paint(pen: Pen, all: [Arrow], arranged: Layout) {
     paint_shaft(pen, arrow.kind, from, tip - along * head_length)
     paint_head(pen, arrow.kind, tip, along)
   }
+}
 
+pub fn paint_delays(pen: Pen, all: [Arrow], arranged: Layout) {
+  pen.clear_rect(0, 0, layout.width, layout.height)
   for arrow in all {
     delay = arrow.delay else continue
     if arrow.drawn > 0.6 { paint_delay(pen, arrow.kind, middle(arrow, arranged), delay) }

@@ -42,7 +42,7 @@
 .revealed .marker[aria-pressed="true"] { box-shadow: none; background: rgb(255 243 224 / 0.14) }
 .revealed .name { top: 89%; translate: -50% -100%; line-height: 1.25 }
 
-/* In the family tree, a name below its crab would hide a delay. */
+/* In the family tree, a name below its crab would run into a delay. */
 .family-tree .name { top: 60%; left: 90%; translate: 0 -50% }
 
 .flag {
@@ -61,7 +61,7 @@
 .crown { bottom: 56%; background: #ffd646; box-shadow: 0 0 16px #ffd646 }
 .accused { bottom: 86%; rotate: 180deg; background: #fff3e0 }
 
-/* In the family tree, a flag above its crab would hide a delay too. */
+/* In the family tree, a flag above its crab would run into a delay too. */
 .family-tree .accused { inset: 60% 90% auto auto; translate: 0 -50%; rotate: 90deg }
 
 @media (hover: hover) {

@@ -18,3 +18,4 @@ canvas {
 }
 
 .dimmed { opacity: 0.25 }
+.delays { pointer-events: none }

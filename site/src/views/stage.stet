@@ -45,6 +45,7 @@ pub view Stage() {
     if @scale is some(scale) { <Picture key="{game.query} {scale}" scale={scale}/> }
     if game.is_revealed { <TreeControls/> }
     <Markers key={game.query} arranged={finale.arranged} is_family_tree={finale.is_family_tree}/>
+    if game.is_revealed and @scale is some(scale) { <Delays key="{scale}" scale={scale}/> }
   </div>
 }
 
@@ -81,4 +82,20 @@ fn animate(canvas: HTMLCanvasElement, scale: F64) {
     scene.paint(pen, parts, game.shown.dances, painted)
     await until @frame != painted
   }
+}
+
+// The arrows' delays have a canvas of their own, in front of the crabs' names, flags and rings.
+view Delays(scale: F64) {
+  live wanted = (@links, finale.arranged)
+
+  fn keep_painted(canvas: HTMLCanvasElement) {
+    pen = brush.pen_for(canvas, layout.width, layout.height, scale) else return
+    loop {
+      painted = @wanted
+      arrows.paint_delays(pen, painted.0, painted.1)
+      await until @wanted != painted
+    }
+  }
+
+  <canvas class="delays" aria-hidden="true" on.mount={await keep_painted(element)}></canvas>
 }
