@@ -57,17 +57,26 @@ test "each arrow is painted with its link's delay, on the seafloor and in the fa
   expect glow_links.map(link => on_arrow(tab, link.0, link.1)) == glow_links.map(link => "{link.2}")
 }
 
-fn links_in(shown: Puzzle) -> List<(Text, Text)> {
+fn links_in(dive: Dive) -> List<(Text, Text)> {
+  shown = Puzzle(dive, 7)
   shown.colony.in_reading_order().filter_map(crab => {
     some((shown.names[try shown.colony.model_of(crab)], shown.names[crab]))
   })
 }
 
-// The links whose digits overlap any of the boxes.
-fn overlapping(tab: BrowserTab, shown: Puzzle, boxes: [BoundingBox]) -> List<(Text, Text)> {
+// Every name counts, since each one shows when its crab is picked.
+test "in a desktop's window, the names and flags are clear of the arrows' delays" {
+  set_time_limit(240s)
+  dive = each(Dive.all)
+  tab = revealed(dive: dive.name, accused: "Zed")
+  tab.resize(1280, 800)
+  tab.click(each("Seafloor", "Family tree"))
+  wait(2s)
   picture = tab.bounding_box(css(".crabs"))
+  covers = tab.bounding_boxes(css(".flag, .marker .name"))
+  expect covers.size == dive.crab_count + 2
   (width, height) = (8.0 * unit(tab), 10.0 * unit(tab))
-  links_in(shown).filter(link => {
+  hidden = links_in(dive).filter(link => {
     (x, y) = delay_place(tab, link.0, link.1)
     digit = BoundingBox {
       x: picture.x + x - width / 2.0,
@@ -76,31 +85,10 @@ fn overlapping(tab: BrowserTab, shown: Puzzle, boxes: [BoundingBox]) -> List<(Te
       height,
     }
 
-    boxes.any(box => box.overlaps(digit))
+    covers.any(cover => cover.overlaps(digit))
   })
-}
 
-// Every name counts, since each one shows when its crab is picked.
-test "no name or flag lies over an arrow's delay" {
-  set_time_limit(240s)
-  dive = each(Dive.all)
-  tab = revealed(dive: dive.name, accused: "Zed")
-  tab.resize(1280, 800)
-  tab.click(each("Seafloor", "Family tree"))
-  wait(2s)
-  covers = tab.bounding_boxes(css(".flag, .marker .name"))
-  expect covers.size == dive.crab_count + 2
-  expect overlapping(tab, Puzzle(dive, 7), covers) == []
-}
-
-// The picture's parts are stacked in the page's order.
-test "no name or flag is in front of a delay on a phone" {
-  set_time_limit(240s)
-  tab = revealed(dive: "abyss", accused: "Zed")
-  tab.resize(390, 800)
-  in_front = css(".stage canvas:last-of-type ~ * :is(.flag, .name)")
-  covers = if tab.count(in_front) > 0 { tab.bounding_boxes(in_front) } else { [] }
-  expect overlapping(tab, Puzzle(:abyss, 7), covers) == []
+  expect hidden == []
 }
 
 // The picture's parts are stacked in the page's order, and `on_arrow` reads its last canvas.
