@@ -58,6 +58,13 @@ pub fn start(level: Dive) {
   router.replace("?dive={level.name}")
 }
 
+// A round isn't saved, so leaving the page would lose it.
+task guard_round {
+  run while @current.is_under_way()
+
+  await router.ask_before_leaving("Leave this colony? Your guesses so far won't be scored.")
+}
+
 pub fn can_point_at(crab: CrabId) -> Bool {
   asked = @question else return true
   @shown.colony.are_neighbors(asked.crab, crab)
