@@ -13,6 +13,7 @@ pub type Round {
   pub readonly questions: List<Question> = [],
 }
   claim @lamps.size <= @puzzle.dive.lamps
+  claim every lamp in @lamps { lamp < @puzzle.colony.size() }
   // An accusation brings five questions about different crabs, and none is the leader or the
   // accused.
   claim match @phase {
@@ -48,6 +49,8 @@ pub fn Round.accused(self) -> CrabId? {
 
 // Whether the player would lose anything by leaving now.
 pub fn Round.is_under_way(self) -> Bool {
+  claim result == (@phase is not :revealed(_) and @lamps.size + @questions.size > 0)
+
   match @phase {
     :watching => not @lamps.is_empty()
     :linking(_) => true
@@ -59,6 +62,11 @@ pub fn Round.lamps_left(self) -> Size { @puzzle.dive.lamps - @lamps.size }
 
 // Whether a crab's color and its trace can be seen. The dark lasts only until the accusation.
 pub fn Round.is_lit(self, crab: CrabId) -> Bool {
+  require crab < @puzzle.colony.size()
+  claim never panics
+  claim if @lamps.has(crab) or @phase is not :watching { result }
+  claim if @lamps.is_empty() and @phase is :watching { result == (@puzzle.dive == :glow) }
+
   @puzzle.dive.is_lit()
     or @phase is not :watching
     or @lamps.any(lamp => lamp == crab or @puzzle.colony.are_neighbors(lamp, crab))
@@ -66,13 +74,28 @@ pub fn Round.is_lit(self, crab: CrabId) -> Bool {
 
 // A lamp that would light nothing new isn't spent.
 pub fn Round.can_place_lamp(self, crab: CrabId) -> Bool {
+  require crab < @puzzle.colony.size()
+
   @lamps_left() > 0
     and not (@is_lit(crab) and @puzzle.colony.neighbors_of(crab).all(other => @is_lit(other)))
 }
 
 pub fn Round.place_lamp(edit self, crab: CrabId) {
+  require crab < @puzzle.colony.size()
   claim identical(self, Round { ..old self, lamps: @lamps })
-  claim @lamps == if old @can_place_lamp(crab) { old @lamps + [crab] } else { old @lamps }
+  spec crabs = (old self).puzzle.colony
+  spec is_spent = old @lamps.size < old @puzzle.dive.lamps and any other in 0..crabs.size() {
+    (other == crab or crabs.are_neighbors(crab, other)) and not (old self).is_lit(other)
+  }
+
+  claim @lamps == if is_spent { old @lamps + [crab] } else { old @lamps }
+
+  // A lamp lights its crab and that crab's neighbors, and changes nothing for any other.
+  claim every other in 0..crabs.size() {
+    is_near = other == crab or crabs.are_neighbors(crab, other)
+    @is_lit(other) == ((old self).is_lit(other) or (is_spent and is_near))
+  }
+
   claim if @phase is not :watching { identical(self, old self) }
 
   if @can_place_lamp(crab) { @lamps.push(crab) }

@@ -57,7 +57,12 @@ pub fn accuse(tab: BrowserTab, name: Str) {
 
 // The color where the head of an arrow from the model to the follower would be. A mistake's arrow
 // runs some pixels `aside`, to its right.
-pub fn color_between(tab: BrowserTab, model: Str, follower: Str, aside: F64 = 0.0) -> (Int, Int, Int) {
+pub fn color_between(
+  tab: BrowserTab,
+  model: Str,
+  follower: Str,
+  aside: F64 = 0.0,
+) -> (Int, Int, Int) {
   (from, to) = (center_of(tab, model), center_of(tab, follower))
   spacing = tab.bounding_box(crab_named(follower)).width / 0.86
   (across, down) = (from.0 - to.0, from.1 - to.1)
