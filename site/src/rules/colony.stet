@@ -86,6 +86,7 @@ pub fn Colony.chain_to(self, id: CrabId) -> List<CrabId> {
 // How many copying links lie between this crab and the leader.
 pub fn Colony.depth(self, id: CrabId) -> Size {
   require id < @size()
+  claim if @model_of(id) is some(model) { result == @chain_to(model).size }
   claim (result == 0) == (id == leader)
 
   @chain_to(id).size - 1

@@ -6,11 +6,13 @@ import ./dive { Dive }
 import ./recording
 import ./score { question_count }
 
-const crab_names = """
+const roll_call = """
   Alvin Basil Bo Brine Chip Clem Cleo Coco Dot Dune Echo Edie Fern Fig Flo Fuzz Gus Hank Ida Iggy
   Jet Juno Kit Kiwa Lint Lulu Mo Moss Ned Nori Olaf Opal Otto Pip Puff Quin Rex Rita Sid Silt Suki
   Taro Tuft Una Vera Wisp Yuki Zed
   """
+
+const crab_names: List<Text> = roll_call.words().list().map(name => Text(name))
 
 pub type Puzzle {
   pub readonly dive: Dive,
@@ -22,7 +24,10 @@ pub type Puzzle {
   // The followers, in the order that they're picked for questions.
   to_ask: List<CrabId>,
 }
-  claim @colony.size() == @dive.crab_count
+  claim @colony.size() == @dive.crab_count and @names.size == @dive.crab_count
+  claim every crab in @colony.crabs {
+    if crab.link is some(link) { @dive.quickest <= link.delay <= @dive.slowest }
+  }
   // Each follower can be asked about once, and the leader never.
   claim @to_ask.size == @colony.size() - 1 and @to_ask.all_distinct(crab => crab)
   claim every crab in @to_ask { crab != leader and crab < @colony.size() }
@@ -36,7 +41,7 @@ pub fn Puzzle.new(dive: Dive, seed: u32) -> Puzzle {
   grown = dive.grow_colony(edit rng)
   first_hiccup = rng.below(recording.hiccup_period)
   dances = recording.record(grown, first_hiccup, edit rng)
-  names = rng.sample(crab_names.words().list(), grown.size()).map(name => Text(name))
+  names = rng.sample(crab_names, grown.size())
   to_ask = shuffled_followers(grown, edit rng)
   Puzzle { dive, seed, colony: grown, dances, first_hiccup, names, to_ask }
 }

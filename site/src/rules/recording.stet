@@ -52,7 +52,7 @@ pub spec fn hiccup_point(id: CrabId, first_hiccup: Size) -> Int {
 }
 
 spec fn hiccups_only_at(poses: Dance, hiccup: Int) -> Bool {
-  every tick in 0..dance_ticks { poses[tick].is_hiccup == (tick % hiccup_period == hiccup) }
+  every tick in 0..dance_ticks { poses[tick].is_hiccup == (tick % 100 == hiccup) }
 }
 
 // At every tick but those of its own hiccup, a follower does nearly what its model did `delay`
@@ -61,7 +61,7 @@ spec fn is_copy(follower: Dance, model: Dance, delay: Int, hiccup: Int) -> Bool 
   every tick in 0..dance_ticks {
     (mine, seen) = (follower[tick], model[(tick - delay).floor_mod(dance_ticks)])
     mine.rhythm == seen.rhythm
-      and if tick % hiccup_period == hiccup {
+      and if tick % 100 == hiccup {
         mine.is_hiccup
       } else {
         mine.is_hiccup == seen.is_hiccup
