@@ -40,12 +40,22 @@ pub fn of_tree(crabs: Colony, picked: [CrabId], growth: F64) -> List<Arrow> {
       and arrow.delay == link.delay
   }
 
+  claim if growth == 1.0 and (every id in 0..crabs.size() { crabs.exact_lag(id) < 1000 }) {
+    every follower in 1..crabs.size() { result.any(arrow => arrow.follower == follower) }
+  }
+
   lags = List.filled_by(crabs.size(), id => crabs.lag(id))
   reached = growth * F64(lags.max() else 0)
   var found = List<Arrow>()
   for follower, crab in crabs.crabs {
+    invariant if growth == 1.0 and lags.all(lag => lag < 1000) {
+      every done in 1..follower { found.any(arrow => arrow.follower == done) }
+    }
+
     link = crab.link else continue
+    prove lags[link.model] < lags[follower] <= (lags.max() else 0)
     drawn = min((reached - F64(lags[link.model])) / F64(link.delay), 1.0)
+    prove if growth == 1.0 and lags.all(lag => lag < 1000) { drawn > 0.0 }
     kind = if picked.has(follower) { Kind.picked_link } else { Kind.link }
     if drawn > 0.0 {
       found.push(Arrow { model: link.model, follower, kind, delay: link.delay, drawn })

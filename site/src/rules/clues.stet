@@ -9,6 +9,15 @@ spec fn lined_up(shown: Puzzle, crab: CrabId, tick: Int) -> Pose {
   shown.dances[crab][(tick + shown.colony.exact_lag(crab)).floor_mod(dance_ticks)]
 }
 
+// No crab is a whole dance behind, which would look like no lag at all.
+pub proof fn lag_is_short(shown: Puzzle, crab: CrabId) {
+  require crab < shown.colony.size()
+  claim shown.colony.exact_lag(crab) <= 9 * crab < dance_ticks
+  decreases crab
+
+  if shown.colony.crabs[crab].link is some(link) { lag_is_short(shown, link.model) }
+}
+
 // Every crab has the leader's rhythm.
 pub proof fn lines_up(shown: Puzzle, crab: CrabId, tick: Int) {
   require crab < shown.colony.size() and 0 <= tick < dance_ticks
