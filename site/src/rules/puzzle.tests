@@ -61,3 +61,21 @@ test "a player who goes by the clue alone scores 100" (dive: Dive, seed: u32) {
   played.finish()
   expect played.total() == 100
 }
+
+// The claims would allow a perfect copy, and a hiccup that doesn't move the claws.
+test "every follower slips a little, and jerks both claws at its own hiccups" (
+  dive: Dive,
+  seed: u32,
+) {
+  shown = Puzzle(dive, seed)
+  for id, crab in shown.colony.crabs {
+    link = crab.link else continue
+    gaps = ticks.map(tick => {
+      (mine, seen) = (shown.dances[id][tick], shown.dances[link.model][wrap(tick - link.delay)])
+      ((mine.left - seen.left).abs(), (mine.right - seen.right).abs())
+    })
+
+    expect gaps.count(gap => gap != (0, 0)) > 300
+    expect gaps.count(gap => gap == (35, 35)) == 6
+  }
+}

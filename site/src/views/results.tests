@@ -58,6 +58,16 @@ test "each dive's best score outlasts a reload and a worse round" {
   expect tab.count(css(".best")) == 1 and tab.has_text(css("[aria-pressed=true] .best"), "80")
 }
 
+test "a worse round that was under way in another tab doesn't replace the best score" {
+  set_time_limit(120s)
+  (better, worse) = (open_colony(), open_colony())
+  accuse(worse, "Dune")
+  give_up(better, "Olaf")
+  for button in ["Question 5", "Reveal", "Reveal anyway"] { worse.click(button) }
+  better.reload()
+  for tab in [better, worse] { expect tab.texts(css(".best")) == [", best score 30"] }
+}
+
 test "the reveal still comes when the score can't be saved" {
   tab = open_colony()
   tab.set_storage_full(true)
