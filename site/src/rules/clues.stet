@@ -35,6 +35,7 @@ pub proof fn hiccups_show_the_chain(shown: Puzzle, crab: CrabId, other: CrabId) 
     if lined_up(shown, other, tick).is_hiccup { lined_up(shown, crab, tick).is_hiccup }
   }
 
+  // The other has the hiccup that it adds.
   has_own_hiccup_of(shown, other, other)
 
   // If the other isn't on the chain, the hiccup that it adds is one that this crab lacks.
