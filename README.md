@@ -6,7 +6,7 @@ Dozens of yeti crabs wave their claws around a seafloor vent. One improvises, an
 2. **Say whom five others copy.** Hiccups get copied too, so a crab's model has all of its hiccups but one, a little earlier.
 3. **See the reveal.** It draws the tree of imitation, on the seafloor or as a family tree, and lines up the claws from the leader to any crab. Take out the delays, and the whole colony dances as one.
 
-There are three dives. Glow has 24 crabs, whose fur takes each rhythm's color. Gloom has 36 in the dark, with three lamps, and Abyss has 48 quick ones, with one lamp. Press `?` for the keys. The browser keeps your best score in each dive, but not a round in progress. At the end you can copy a link that gives a friend the same colony.
+There are three dives. Glow has 24 crabs, whose fur takes each rhythm's color. Gloom has 36 in the dark, with three lamps, and Abyss has 48 quick ones, with one lamp. Press `?` for the keys. The browser keeps your best score in each dive, but not a round in progress, so it asks before you leave one. Some phones' browsers don't ask. At the end you can copy a link that gives a friend the same colony.
 
 It's written in Stet, whose pages are experimental, and has only been tried in Chromium. It needs Node 22.15 or later, and the page tests need Chromium.
 
@@ -14,6 +14,13 @@ It's written in Stet, whose pages are experimental, and has only been tried in C
     stet prove --thorough             # proves the claims
     stet test --thorough --scripts    # runs the tests
     stet release                      # writes the site to site/dist
+
+## Questions for the owner
+
+- **Should a round in progress be saved?** It isn't, so it's lost if a phone discards the tab.
+- **Should a replay count as a best score?** It does, so you can open a colony's link after seeing its answers, and score 100.
+- **Should the credit go on falling after five links?** It stays at 2, though a chain can be 15 links long.
+- **Should the reveal's picture zoom, or show fewer names?** On a phone its digits are about 5 pixels tall. At any size a name can hide an arrow's head, and in a crowded family tree a name or a flag can lie on the next crab. The Claws tab gives each name and delay as text.
 
 ## The rules
 
@@ -24,7 +31,8 @@ The colony:
 - It has exactly one leader, and every other crab copies one neighbor, which is a crab on one of the six spots around it.
 - No chain is circular: from any crab, the links lead to the leader without meeting a crab twice.
 - Every delay is a positive whole number of ticks, within its dive's range.
-- A crab's lag behind the leader is the sum of the delays along its chain.
+- A crab's lag behind the leader is the sum of the delays along its chain, and is shorter than the dance.
+- There's a name for every crab.
 
 The dances, in every puzzle:
 
@@ -36,23 +44,25 @@ A round:
 
 - An accusation brings five unanswered questions, about five different crabs. None is the leader or the accused.
 - Between the accusation and the reveal, any neighbor is accepted as an answer, and no other crab is. The other four answers stay as they were.
-- An accusation is final, no move changes the puzzle, and nothing changes after the reveal. No more lamps are placed than the dive has.
+- An accusation is final, no move changes the puzzle, and nothing changes after the reveal.
+- A lamp is spent just when the dive has one left and it would light a crab that's dark. It lights its crab and that crab's neighbors, and no others.
 - An accusation's credit goes by its number of copying links from the leader: 50 for the leader, 30, 20, 10 and 5 for one to four links, and 2 beyond that.
 - A round has a total just when it's been revealed. That's the credit plus 10 for each right link, and is 100 just when every guess is right.
-- Each arrow that's listed for the tree is a real link, with that link's delay. That no link is left out is only tested.
+- Each arrow that's listed for the tree is a real link, with that link's delay. Once the tree has grown, no link is left out.
 
 These are **checked on every call**, by a panic, and the tests have never met one:
 
-- A colony grows at random until it has filled its map. That it doesn't get stuck first isn't proved.
-- A crab that the page accuses, or a question that it answers, is one that the round has.
+- A colony grows at random until it has filled its map. That it doesn't get stuck first isn't proved. It could only do so on a map that's in two pieces, and then every seed would fail the tests.
+- A crab that the page accuses or puts a lamp by, or a question that it answers, is one that the round has.
 
 These are **only tested**:
 
 - The puzzle is fair. A solver that sees only the dances and the spots finds every link and delay by the clue that the page gives, in each dive's first 200 puzzles and for generated seeds. Playing by that clue scores 100.
-- The leader can be anywhere, its rhythm changes twelve times a minute, no copy is perfect, and each crab has a name of its own.
-- Which crabs a lamp lights, and the order of the questions.
+- The leader can be anywhere, its rhythm changes twelve times a minute, no copy is perfect, a follower's hiccup moves its claws, and no two crabs share a name.
+- The order of the questions.
 - All that the page does and shows. The page tests play a known colony, and read back its scores and lists, and the pixels of its crabs, traces and arrows.
-- The delays that are painted on the arrows and the traces, which the tests read back by the shapes of their digits. That no name or flag covers one is tested for one colony in each dive, in a desktop's window. On a phone the arrows' digits are tiny, and names can cover them, but the Claws tab gives each delay as text.
+- The delays that are painted on the arrows and the traces, which the tests read back by the shapes of their digits. They're on the picture's front layer, and clear of each other in generated colonies, including very bushy ones.
+- The tree's arrows and delays leave some of each wrong guess in sight, in generated colonies.
 
 ## The code
 
