@@ -6,7 +6,7 @@ Dozens of yeti crabs wave their claws around a seafloor vent. One improvises, an
 2. **Say whom five others copy.** Hiccups get copied too, so a crab's model has all of its hiccups but one, a little earlier.
 3. **See the reveal.** It draws the tree of imitation, on the seafloor or as a family tree, and lines up the claws from the leader to any crab. Take out the delays, and the whole colony dances as one.
 
-There are three dives. Glow has 24 crabs, whose fur takes each rhythm's color. Gloom has 36 in the dark, with three lamps, and Abyss has 48 quick ones, with one lamp. Press `?` for the keys. The browser keeps your best score in each dive, but not a round in progress, so it asks before you leave one. Some phones' browsers don't ask. At the end you can copy a link that gives a friend the same colony.
+There are three dives. Glow has 24 crabs, whose fur takes each rhythm's color. Gloom has 36 in the dark, with three lamps, and Abyss has 48 quick ones, with one lamp. Press `?` for the keys. The browser keeps your best score in each dive, but not a round in progress, so it asks before you leave one. A phone's browser may not ask. At the end you can copy a link that gives a friend the same colony.
 
 It's written in Stet, whose pages are experimental, and has only been tried in Chromium. It needs Node 22.15 or later, and the page tests need Chromium.
 

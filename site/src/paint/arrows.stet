@@ -40,6 +40,7 @@ pub fn of_tree(crabs: Colony, picked: [CrabId], growth: F64) -> List<Arrow> {
       and arrow.delay == link.delay
   }
 
+  // The grown tree has every link. A vast lag would be rounded as a float, but no puzzle has one.
   claim if growth == 1.0 and (every id in 0..crabs.size() { crabs.exact_lag(id) < 1000 }) {
     every follower in 1..crabs.size() { result.any(arrow => arrow.follower == follower) }
   }
