@@ -15,13 +15,6 @@ It's written in Stet, whose pages are experimental, and has only been tried in C
     stet test --thorough --scripts    # runs the tests
     stet release                      # writes the site to site/dist
 
-## Questions for the owner
-
-- **Should a round in progress be saved?** It isn't, so it's lost if a phone discards the tab.
-- **Should a replay count as a best score?** It does, so you can open a colony's link after seeing its answers, and score 100.
-- **Should the credit go on falling after five links?** It stays at 2, though a chain can be 15 links long.
-- **Should the reveal's picture zoom, or show fewer names?** On a phone its digits are about 5 pixels tall. At any size a name can hide an arrow's head, and in a crowded family tree a name or a flag can lie on the next crab. The Claws tab gives each name and delay as text.
-
 ## The rules
 
 These are **proved**, for every call that returns. The proofs are of site/src/rules and the tree's list of arrows. They stop short of what the page passes to that code, and of what it draws with the answers.
