@@ -14,11 +14,16 @@ import test_tabs { BrowserTab, TestColor, css, open_tab, wait }
 //
 // Lint starts to pump, in yellow, at tick 187, and to sway, in blue, at 243. It waves its left claw
 // from 329, and its right from 389.
-pub fn open_colony(dive: Str = "glow", tick: Int = 0) -> BrowserTab {
-  tab = open_tab("/?dive={dive}&colony=7")
+pub fn open_colony(dive: Str = "glow", tick: Int = 0, browser: Str = "tab") -> BrowserTab {
+  tab = open_paused("/?dive={dive}&colony=7", browser: browser)
+  tab.type("Tick", "{tick}")
+  tab
+}
+
+pub fn open_paused(address: Str, browser: Str = "tab") -> BrowserTab {
+  tab = open_tab(address, browser: browser)
   tab.set_frame_rate(5)
   tab.click("Pause")
-  tab.type("Tick", "{tick}")
   tab
 }
 
