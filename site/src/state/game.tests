@@ -1,6 +1,6 @@
 // What becomes of a round at a reload, in a second tab, and on a later visit.
 import test_tabs { BrowserTab, css }
-import ../views/helpers { crab_named, give_up, open_colony }
+import ../views/helpers { crab_named, give_up, lit_crabs, open_colony }
 
 with test_tabs
 
@@ -27,4 +27,37 @@ test "a second tab on the colony follows the first to its reveal" {
   give_up(first, "Dune")
   expect not second.is_visible("Accuse Lint")
   for tab in [first, second] { expect_dunes_reveal(tab) }
+}
+
+test "a lamp stays where it was put, and only in its own colony" {
+  set_time_limit(120s)
+  tab = open_colony(dive: "abyss")
+  tab.click(crab_named("Fern"))
+  tab.click("Put a lamp here (1 left)")
+  tab.reload()
+  tab.click("Pause")
+  tab.click(crab_named("Zed"))
+  expect tab.is_disabled("Put a lamp here (0 left)") and tab.browser_messages() == []
+  expect lit_crabs(tab) == ["Fig", "Sid", "Fern", "Flo"]
+  tab.visit("/?dive=gloom&colony=7")
+  tab.click(crab_named("Coco"))
+  expect tab.is_enabled("Put a lamp here (3 left)")
+}
+
+// The questions are numbered from 1, as on the page.
+fn answer(tab: BrowserTab, number: Int, model: Str) {
+  tab.click(css("[aria-label=Questions] button:nth-child({number})"))
+  tab.click(crab_named(model))
+}
+
+test "the questions reopen at the first that's unanswered, or else at the fifth" {
+  set_time_limit(120s)
+  tab = open_colony()
+  helpers.accuse(tab, "Olaf")
+  for (number, model) in [(1, "Lint"), (3, "Rita"), (5, "Echo")] { answer(tab, number, model) }
+  tab.reload()
+  expect tab.texts(css("h2")) == ["Whom does Otto copy?"]
+  for (number, model) in [(4, "Kiwa"), (2, "Fern")] { answer(tab, number, model) }
+  tab.reload()
+  expect tab.texts(css("h2")) == ["Whom does Ned copy?"]
 }

@@ -43,6 +43,11 @@ pub fn glow_of(tab: BrowserTab, name: Str) -> TestColor {
   tab.color_at(css(".crabs"), x, y + tab.bounding_box(crab_named(name)).height * 0.45)
 }
 
+pub fn lit_crabs(tab: BrowserTab) -> List<Text> {
+  next_frames()
+  tab.texts(css(".marker")).filter(name => glow_of(tab, name).a > 15)
+}
+
 // The color in a row of the traces. A row is 48 units tall, and its ribbon's middle is 29 down.
 pub fn trace_color(tab: BrowserTab, row: Int, ticks_ago: F64, down: F64 = 29.0) -> TestColor {
   scale = tab.bounding_box(css(".ribbons")).width / 366.0

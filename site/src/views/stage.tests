@@ -52,9 +52,7 @@ test "a lamp lights a crab and its neighbors, and there are only three" {
   tab.click(crab_named("Coco"))
   tab.click("Put a lamp here (3 left)")
   expect tab.is_disabled("Put a lamp here (2 left)")
-  next_frames()
-  lit = tab.texts(css(".marker")).filter(name => glow_of(tab, name).a > 15)
-  expect lit == ["Coco", "Rita", "Dot", "Basil"]
+  expect helpers.lit_crabs(tab) == ["Coco", "Rita", "Dot", "Basil"]
 
   tab.click(crab_named("Pip"))
   tab.click("Put a lamp here (2 left)")
