@@ -1,5 +1,5 @@
 // One player's way through a puzzle: watch, accuse, guess some links, and see the answers.
-import ./colony { CrabId, leader }
+import ./colony { Colony, CrabId, leader }
 import ./puzzle { Puzzle }
 import ./score { Question }
 
@@ -14,12 +14,14 @@ pub type Round {
 }
   claim @lamps.size <= @puzzle.dive.lamps
   claim every lamp in @lamps { lamp < @puzzle.colony.size() }
+  claim are_legal_lamps(@puzzle, @lamps)
   // An accusation brings five questions about different crabs, and none is the leader or the
   // accused.
   claim match @phase {
     :watching => @questions.is_empty()
     :linking(accused) | :revealed(accused) => accused < @puzzle.colony.size()
       and @questions.size == 5
+      and @questions.map(question => question.crab) == @puzzle.crabs_to_ask(accused)
       and every question in @questions { question.crab != accused }
   }
   claim @questions.all_distinct(question => question.crab)
@@ -32,6 +34,22 @@ pub type Round {
       model < @puzzle.colony.size() and @puzzle.colony.are_neighbors(question.crab, model)
     }
   }
+
+pub spec fn are_legal_lamps(shown: Puzzle, lamps: [CrabId]) -> Bool {
+  lamps.size <= shown.dive.lamps
+    and every index, lamp in lamps { lights_more(shown.colony, lamps[..index], lamp) }
+}
+
+// Whether a lamp lights a crab that the earlier ones left dark.
+spec fn lights_more(crabs: Colony, earlier: [CrabId], lamp: CrabId) -> Bool {
+  any crab in 0..crabs.size() {
+    lights(crabs, lamp, crab) and not earlier.any(other => lights(crabs, other, crab))
+  }
+}
+
+spec fn lights(crabs: Colony, lamp: CrabId, crab: CrabId) -> Bool {
+  lamp < crabs.size() and crab < crabs.size() and (lamp == crab or crabs.are_neighbors(lamp, crab))
+}
 
 pub fn Round.new(take puzzle: Puzzle) -> Round {
   claim identical(result.puzzle.value, puzzle)
@@ -66,6 +84,9 @@ pub fn Round.is_lit(self, crab: CrabId) -> Bool {
   claim never panics
   claim if @lamps.has(crab) or @phase is not :watching { result }
   claim if @lamps.is_empty() and @phase is :watching { result == (@puzzle.dive == :glow) }
+  claim if @puzzle.dive != :glow and @phase is :watching {
+    result == @lamps.any(lamp => lights(@puzzle.colony, lamp, crab))
+  }
 
   @puzzle.dive.is_lit()
     or @phase is not :watching
@@ -75,6 +96,13 @@ pub fn Round.is_lit(self, crab: CrabId) -> Bool {
 // A lamp that would light nothing new isn't spent.
 pub fn Round.can_place_lamp(self, crab: CrabId) -> Bool {
   require crab < @puzzle.colony.size()
+  claim result
+    == (@phase is :watching and @lamps_left() > 0 and lights_more(@puzzle.colony, @lamps, crab))
+
+  prove every other in 0..@puzzle.colony.size() {
+    lights(@puzzle.colony, crab, other)
+      == (other == crab or @puzzle.colony.neighbors_of(crab).has(other))
+  }
 
   @lamps_left() > 0
     and not (@is_lit(crab) and @puzzle.colony.neighbors_of(crab).all(other => @is_lit(other)))
@@ -146,6 +174,7 @@ pub fn Round.finish(edit self) {
 
 // There's no score until the reveal.
 pub fn Round.total(self) -> Int? {
+  claim never panics except ["deep recursion"]
   claim (result is none) == (@phase is not :revealed(_))
   claim if @phase is :revealed(accused) and result is some(points) {
     links = @puzzle.colony.chain_to(accused).size - 1

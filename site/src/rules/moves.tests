@@ -1,0 +1,36 @@
+import ./dive { Dive }
+
+fn reopened(dive: Dive, text: Str) -> Round? {
+  (try json.try_decode<Moves>(text)).replay(Puzzle(dive, 7))
+}
+
+// Olaf is accused, and the answers are Lint, Fern, Rita, Kiwa and none.
+const glow_round = `{"lamps":[],"accused":4,"answers":[0,1,5,3,null],"is_revealed":true}`
+
+// The lamp is by Fern.
+const abyss_round = `{"lamps":[3],"answers":[],"is_revealed":false}`
+
+// This also fails if a seed comes to give another puzzle, which would spoil the rounds people have.
+test "rounds that were kept by an earlier page still open" {
+  expect reopened(:glow, glow_round)?.total() == 70
+  expect reopened(:abyss, abyss_round)?.lamps_left() == 0
+}
+
+test "lamps that no player could have put are refused" {
+  (dive, lamps) =
+    each((Dive.abyss, "3,37"), (:glow, "3"), (:gloom, "3,3"), (:abyss, "48"), (:abyss, "-1"))
+  expect reopened(dive, abyss_round.replace("3", lamps)) is none
+}
+
+test "guesses that no player could have made are refused" {
+  (right, wrong) = each(
+    (`"accused":4`, `"accused":24`),
+    (`"accused":4,`, ""),
+    (`"accused":4,"answers":[0,1,5,3,null]`, `"answers":[]`),
+    (",null", ""),
+    ("null", "null,null"),
+    ("null", "0"),
+    ("null", "24"),
+  )
+  expect reopened(:glow, glow_round.replace(right, wrong)) is none
+}
