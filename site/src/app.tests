@@ -67,8 +67,9 @@ type Progress = picked | lamp_spent | accused | revealed | left
 
 test "the browser asks before a reload just when that would lose a round in progress" {
   set_time_limit(120s)
-  progress = each(Progress.all)
+  (progress, is_full) = (each(Progress.all), each(false, true))
   tab = open_colony(dive: "gloom")
+  tab.set_storage_full(is_full)
   tab.click(crab_named("Coco"))
   match progress {
     :picked => {}
@@ -79,6 +80,11 @@ test "the browser asks before a reload just when that would lose a round in prog
   }
 
   tab.reload()
-  asked: List<Text> = if progress is :lamp_spent | :accused { ["Leave site?"] } else { [] }
+  asked: List<Text> = if is_full and progress is :lamp_spent | :accused {
+    ["Leave site?"]
+  } else {
+    []
+  }
+
   expect tab.browser_messages() == asked
 }

@@ -60,10 +60,11 @@ fn expect_shown(tab: BrowserTab, unbroken: Round) {
   }
 }
 
-test "two tabs that take turns, and are reloaded or reopened, play one unbroken round" (seed: u32) {
+// A round takes a quarter of a minute, so this tries only a few. rules/moves.stet proves the rest.
+test "two tabs that take turns, and are reloaded or reopened, play one unbroken round" {
   set_time_limit(240s)
-  var rng = random.new(seed)
-  dive = Dive.all[rng.below(Dive.all.size)]
+  (dive, seed) = (each(Dive.all), u32(each(0, 4_294_967_295)))
+  var rng = random.stream(seed, Int(dive))
   address = "/?dive={dive.name}&colony={seed}"
   var tabs = [open_paused(address), open_paused(address)], unbroken = Round(Puzzle(dive, seed))
   for move in whole_round {

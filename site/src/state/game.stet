@@ -1,17 +1,24 @@
 // The round that's being played, and what the player is looking at in it.
 import router
+import storage
 import ../rules/colony { CrabId, leader }
 import ../rules/dive { Dive }
+import ../rules/moves { Moves }
 import ../rules/puzzle { Puzzle }
 import ../rules/round { Round }
+import ../rules/score { question_count }
+import ./kept
 import ./playback
 import ./records
 
 const seed_count = 1_000_000
 
 pub var current = round_in_address()
-pub var question_index: Size = 0
-var picked: CrabId? = none
+pub var question_index: Size = opening_question(@current)
+var picked: CrabId? = opening_pick(@current)
+
+// The round's moves when this tab last loaded or saved it. Any since then couldn't be saved.
+var kept_moves = moves.of(@current)
 
 pub live shown = @current.puzzle
 pub live is_revealed = @current.phase is :revealed(_)
@@ -40,7 +47,19 @@ pub fn name_of(crab: CrabId) -> Text { @shown.names[crab] }
 // A link can name a dive and a colony, as in ?dive=gloom&colony=7.
 fn round_in_address() -> Round {
   level = Dive.from_name(router.query("dive") else "") else :glow
-  Round(Puzzle(level, seed_in_address() else random_seed()))
+  dealt = Puzzle(level, seed_in_address() else random_seed())
+  kept.load(dealt) else Round(dealt)
+}
+
+fn opening_question(played: Round) -> Size {
+  played.questions.find_where(asked => asked.answer is none) else (question_count - 1)
+}
+
+// The reveal opens on the chain from the leader to the accused. A right guess has no such chain, so
+// it gets that of the last crab that was asked about.
+fn opening_pick(played: Round) -> CrabId? {
+  :revealed(accused) = played.phase else return none
+  if accused == leader { played.questions.last()?.crab } else { accused }
 }
 
 pub live query = "?dive={@shown.dive.name}&colony={@shown.seed}"
@@ -50,17 +69,51 @@ fn random_seed() -> u32 { u32(Random.below(seed_count)) }
 
 pub fn start(level: Dive) {
   @current = Round(Puzzle(level, random_seed()))
+  @kept_moves = moves.of(@current)
   @picked = none
-  @question_index = 0
   playback.start_over()
 
   // This keeps a reload from going back to the colony that a link named.
   router.replace("?dive={level.name}")
 }
 
-// A round isn't saved, so leaving the page would lose it.
+fn move_on_to(played: Round) {
+  if played.phase != @current.phase {
+    @question_index = opening_question(played)
+    @picked = opening_pick(played)
+  }
+
+  @current = played
+}
+
+live other_tabs = storage.watch(kept.prefix, on.outside_change: catch_up())
+
+// Takes in the moves that another tab has made in this round. A reveal is final, even if unsaved.
+fn catch_up() {
+  newest = kept.load(@shown) else return
+  if moves.of(newest) == @kept_moves or @is_revealed { return }
+  @kept_moves = moves.of(newest)
+  move_on_to(newest)
+  records.read_again()
+}
+
+// Every move goes through here. A tab that was asleep may not have heard of another's moves, so it
+// catches up first, and drops a move that was meant for a part of the round that's over.
+fn play(move: fn(edit Round)) {
+  meant_for = copy @current.phase
+  catch_up()
+  if @current.phase != meant_for { return }
+
+  var played = copy @current
+  move(edit played)
+  if moves.of(played) == moves.of(@current) { return }
+  if kept.save(played) { @kept_moves = moves.of(played) }
+  if played.total() is some(total) { records.add(@shown.dive, total) }
+  move_on_to(played)
+}
+
 task guard_round {
-  run while @current.is_under_way()
+  run while @current.is_under_way() and moves.of(@current) != @kept_moves
 
   await router.ask_before_leaving("Leave this colony? Your guesses so far won't be scored.")
 }
@@ -71,26 +124,23 @@ pub fn can_point_at(crab: CrabId) -> Bool {
 }
 
 pub fn point_at(crab: CrabId) {
-  if @question is none { @picked = crab } else { _ = @current.answer(@question_index, crab) }
+  if @question is none {
+    @picked = crab
+  } else {
+    play((edit it) => _ = it.answer(@question_index, crab))
+  }
 }
 
 pub fn place_lamp() {
-  if @picked is some(crab) { @current.place_lamp(crab) }
+  if @picked is some(crab) { play((edit it) => it.place_lamp(crab)) }
 }
 
 pub fn accuse() {
-  if @picked is some(crab) { @current.accuse(crab) }
+  if @picked is some(crab) { play((edit it) => it.accuse(crab)) }
 }
 
 pub fn show_question(index: Size) {
   if index < @current.questions.size { @question_index = index }
 }
 
-// The reveal opens on the chain from the leader to the accused. A right guess has no such chain, so
-// it gets that of the last crab that was asked about.
-pub fn finish() {
-  :linking(accused) = @current.phase else return
-  @picked = if accused == leader { @current.questions.last()?.crab } else { accused }
-  @current.finish()
-  if @current.total() is some(total) { records.add(@shown.dive, total) }
-}
+pub fn finish() { play((edit it) => it.finish()) }

@@ -61,3 +61,75 @@ test "the questions reopen at the first that's unanswered, or else at the fifth"
   tab.reload()
   expect tab.texts(css("h2")) == ["Whom does Ned copy?"]
 }
+
+test "a tab that slept through another's moves can't undo or redo them" {
+  set_time_limit(120s)
+  (asleep, awake) = (open_colony(), open_colony(browser: "other"))
+  last_move = each("Accuse Lint", crab_named("Lint"))
+  if last_move == "Accuse Lint" {
+    asleep.click(crab_named("Lint"))
+  } else {
+    helpers.accuse(asleep, "Dune")
+  }
+
+  give_up(awake, "Dune")
+  for key in awake.stored_keys(:local) {
+    asleep.store(:local, key, awake.stored(:local, key), is_heard: false)
+  }
+
+  asleep.click(last_move)
+  expect_dunes_reveal(asleep)
+  asleep.reload()
+  expect_dunes_reveal(asleep)
+}
+
+// In Abyss 7, crab 3 is Fern.
+const ferns_lamp = `{"lamps":[3],"answers":[],"is_revealed":false}`
+
+test "a tab that slept through the last lamp can't put it somewhere else" {
+  set_time_limit(120s)
+  tab = open_colony(dive: "abyss")
+  tab.click(crab_named("Zed"))
+  tab.store(:local, "round/abyss/7", ferns_lamp, is_heard: false)
+  tab.click("Put a lamp here (1 left)")
+  expect lit_crabs(tab) == ["Fig", "Sid", "Fern", "Flo"]
+  expect tab.stored(:local, "round/abyss/7") == ferns_lamp
+}
+
+test "a round that can't be saved is played out, and the browser asks before it's lost" {
+  set_time_limit(120s)
+  (finished, dropped) = (open_colony(), open_colony(browser: "other"))
+  for tab in [finished, dropped] { tab.set_storage_full(true) }
+  helpers.play(finished, "Olaf", ["Lint", "Fern", "Rita", "Kiwa", "Echo"])
+  expect finished.texts(css(".total")) == ["80 of 100"]
+  helpers.accuse(dropped, "Olaf")
+  for tab in [finished, dropped] { tab.reload() }
+  expect finished.browser_messages() == [] and dropped.browser_messages() == ["Leave site?"]
+}
+
+test "answers that couldn't be saved are kept with the next one that can" {
+  set_time_limit(120s)
+  tab = open_colony()
+  helpers.accuse(tab, "Olaf")
+  tab.set_storage_full(true)
+  for (number, model) in [(1, "Lint"), (2, "Fern")] { answer(tab, number, model) }
+  tab.set_storage_full(false)
+  answer(tab, 3, "Rita")
+  tab.reload()
+  expect tab.texts(css("h2")) == ["Whom does Clem copy?"] and tab.browser_messages() == []
+}
+
+test "a round that's damaged or breaks a rule opens unplayed, and harms nothing else" {
+  set_time_limit(120s)
+  tab = open_colony()
+  helpers.accuse(tab, "Olaf")
+  tab.store(:local, "records", `{"best":{"glow":80}}`)
+  tab.store(:local, "round/abyss/7", each(ferns_lamp.replace("3", "3,37"), Text(ferns_lamp[..20])))
+  tab.visit("/?dive=abyss&colony=7")
+  tab.click(crab_named("Fern"))
+  tab.click("Put a lamp here (1 left)")
+  expect tab.stored(:local, "round/abyss/7") == ferns_lamp
+  expect tab.texts(css(".best")) == [", best score 80"]
+  tab.visit("/?dive=glow&colony=7")
+  expect tab.texts(css(".marker:has(.accused)")) == ["Olaf"]
+}

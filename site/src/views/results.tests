@@ -1,5 +1,5 @@
 import test_tabs { css }
-import ./helpers { accuse, give_up, open_colony, play }
+import ./helpers { accuse, give_up, open_colony, open_paused, play }
 
 with test_tabs
 
@@ -51,19 +51,20 @@ test "each dive's best score outlasts a reload and a worse round" {
   set_time_limit(120s)
   tab = open_colony()
   play(tab, "Olaf", ["Lint", "Fern", "Rita", "Kiwa", "Echo"])
-  tab.reload()
+  tab.visit("/?dive=glow&colony=8")
   tab.click("Pause")
-  play(tab, "Tuft", ["Lint", "Fern", "Rita", "Kiwa", "Echo"])
-  expect tab.texts(css(".total")) == ["70 of 100"]
+  give_up(tab, "Suki")
+  expect tab.texts(css(".total")) == ["20 of 100"]
   expect tab.count(css(".best")) == 1 and tab.has_text(css("[aria-pressed=true] .best"), "80")
 }
 
 test "a worse round that was under way in another tab doesn't replace the best score" {
   set_time_limit(120s)
-  (better, worse) = (open_colony(), open_colony())
-  accuse(worse, "Dune")
+  (better, worse) = (open_colony(), open_paused("/?dive=glow&colony=8"))
+  accuse(worse, "Suki")
   give_up(better, "Olaf")
   for button in ["Question 5", "Reveal", "Reveal anyway"] { worse.click(button) }
+  expect worse.texts(css(".total")) == ["20 of 100"]
   better.reload()
   for tab in [better, worse] { expect tab.texts(css(".best")) == [", best score 30"] }
 }
