@@ -3,7 +3,7 @@ import router
 import storage
 import ../rules/colony { CrabId, leader }
 import ../rules/dive { Dive }
-import ../rules/moves { Moves }
+import ../rules/moves
 import ../rules/puzzle { Puzzle }
 import ../rules/round { Round }
 import ../rules/score { question_count }
@@ -44,10 +44,16 @@ pub live compared: List<CrabId> = match @subject {
 
 pub fn name_of(crab: CrabId) -> Text { @shown.names[crab] }
 
-// A link can name a dive and a colony, as in ?dive=gloom&colony=7.
+// A link can name a dive and a colony, as in ?dive=gloom&colony=7. One with no colony goes back to
+// the latest round, if it can.
 fn round_in_address() -> Round {
-  level = Dive.from_name(router.query("dive") else "") else :glow
-  dealt = Puzzle(level, seed_in_address() else random_seed())
+  (named, seed) = (Dive.from_name(router.query("dive") else ""), seed_in_address())
+  if seed is none and kept.latest() is some(latest) and latest.is_under_way() {
+    if named is none or named == latest.puzzle.dive { return latest }
+  }
+
+  level = named else :glow
+  dealt = Puzzle(level, seed else fresh_seed(level))
   kept.load(dealt) else Round(dealt)
 }
 
@@ -65,16 +71,31 @@ fn opening_pick(played: Round) -> CrabId? {
 pub live query = "?dive={@shown.dive.name}&colony={@shown.seed}"
 
 fn seed_in_address() -> u32? { u32.of(try router.query("colony")?.to_int()) }
-fn random_seed() -> u32 { u32(Random.below(seed_count)) }
+
+// The browser has room for only a small share of the seeds, so this soon finds one.
+fn fresh_seed(level: Dive) -> u32 {
+  loop {
+    seed = u32(Random.below(seed_count))
+    if not kept.has(level, seed) { return seed }
+  }
+}
 
 pub fn start(level: Dive) {
-  @current = Round(Puzzle(level, random_seed()))
+  if @current.is_under_way() { kept.leave(@shown) }
+  @current = Round(Puzzle(level, fresh_seed(level)))
   @kept_moves = moves.of(@current)
   @picked = none
   playback.start_over()
 
   // This keeps a reload from going back to the colony that a link named.
   router.replace("?dive={level.name}")
+}
+
+// From a round's first move, a reload comes back to it.
+task name_colony {
+  run while @current.is_under_way() or @is_revealed
+
+  router.replace("?dive={@shown.dive.name}&colony={@shown.seed}")
 }
 
 fn move_on_to(played: Round) {

@@ -1,6 +1,6 @@
 // What becomes of a round at a reload, in a second tab, and on a later visit.
 import test_tabs { BrowserTab, css }
-import ../views/helpers { crab_named, give_up, lit_crabs, open_colony }
+import ../views/helpers { crab_named, give_up, lit_crabs, open_colony, open_paused }
 
 with test_tabs
 
@@ -132,4 +132,104 @@ test "a round that's damaged or breaks a rule opens unplayed, and harms nothing 
   expect tab.texts(css(".best")) == [", best score 80"]
   tab.visit("/?dive=glow&colony=7")
   expect tab.texts(css(".marker:has(.accused)")) == ["Olaf"]
+}
+
+fn deals_afresh(address: Str) -> Bool {
+  tab = open_paused(address)
+  is_fresh = tab.is_visible("Who started it?") and tab.address() == address
+  tab.close()
+  is_fresh
+}
+
+test "the address names the colony from its first lamp or accusation" {
+  set_time_limit(120s)
+  tab = open_paused("/?dive=gloom")
+  names = tab.texts(css(".marker"))
+  tab.click(crab_named(names[0]))
+  expect tab.address() == "/?dive=gloom" and tab.stored_keys(:local) == []
+  if each(false, true) { tab.press("l") } else { tab.click("Accuse {names[0]}") }
+  expect tab.address().starts_with("/?dive=gloom&colony=")
+  helpers.accuse(open_colony(dive: "gloom"), "Coco")
+  tab.reload()
+  expect tab.texts(css(".marker")) == names
+}
+
+test "an address with no colony opens the latest round, until that's revealed" {
+  set_time_limit(120s)
+  earlier = open_colony()
+  helpers.accuse(earlier, "Fern")
+  for (number, model) in [(1, "Fern"), (2, "Ida")] { answer(earlier, number, model) }
+  earlier.close()
+
+  tab = open_paused("/")
+  expect tab.texts(css("h2")) == ["Whom does Clem copy?"]
+  expect tab.address() == "/?dive=glow&colony=7"
+  for (number, said) in [(1, "Otto copies Fern"), (2, "Zed copies Ida")] {
+    tab.click("Question {number}, answered")
+    expect tab.texts(css(".answer")) == ["You say that {said}."]
+  }
+
+  for (number, model) in [(3, "Kiwa"), (4, "Echo"), (5, "Dot")] { answer(tab, number, model) }
+  tab.click("Reveal")
+  expect tab.texts(css(".total")) == ["70 of 100"]
+  expect deals_afresh("/")
+}
+
+test "a round that was left opens only by its link, until it has another move" {
+  set_time_limit(120s)
+  tab = open_colony()
+  helpers.accuse(tab, "Olaf")
+  for button in ["New colony", "Leave"] { tab.click(button) }
+  expect deals_afresh("/")
+  tab.visit("/?dive=glow&colony=7")
+  expect tab.texts(css("h2")) == ["Whom does Fern copy?"]
+  expect tab.texts(css(".marker:has(.accused)")) == ["Olaf"]
+  expect deals_afresh("/?dive=glow")
+  answer(tab, 1, "Lint")
+  expect not deals_afresh("/")
+}
+
+test "tabs on two colonies don't disturb each other, and the latest move decides which reopens" {
+  set_time_limit(120s)
+  (glow, gloom) = (open_colony(), open_colony(dive: "gloom"))
+  helpers.accuse(glow, "Olaf")
+  helpers.accuse(gloom, "Coco")
+  gloom.click("Question 3")
+  answer(glow, 1, "Lint")
+  expect gloom.attribute("Question 3", "aria-pressed") == "true"
+  for button in ["New colony", "Leave"] { gloom.click(button) }
+  for address in ["/", "/?dive=glow"] {
+    expect open_paused(address).texts(css("h2")) == ["Whom does Otto copy?"]
+  }
+
+  expect deals_afresh("/?dive=gloom")
+}
+
+test "a round outlasts 500 later ones" {
+  set_time_limit(240s)
+  first = open_colony()
+  give_up(first, "Dune")
+  first.close()
+
+  tab = test_tabs.open_blank_tab()
+  for seed in 0..499 { tab.store(:local, "round/abyss/{seed}", ferns_lamp) }
+  tab.visit("/?dive=gloom&colony=7")
+  helpers.accuse(tab, "Coco")
+  expect tab.stored_keys(:local).count(key => key.starts_with("round/")) == 501
+  tab.visit("/?dive=glow&colony=7")
+  expect_dunes_reveal(tab)
+}
+
+// A test's random numbers are the same on every run, so these are the colonies that would be next.
+test "a colony that's kept is never dealt, by a visit or by a button" {
+  set_time_limit(120s)
+  (dive, next_seed) = each(("glow", 359800), ("gloom", 639468))
+  is_kept = each(false, true)
+  tab = test_tabs.open_blank_tab()
+  revealed = `{"lamps":[],"accused":1,"answers":[null,null,null,null,null],"is_revealed":true}`
+  if is_kept { tab.store(:local, "round/{dive}/{next_seed}", revealed) }
+  tab.visit("/")
+  if dive == "gloom" { tab.click("Gloom") }
+  helpers.accuse(tab, tab.texts(css(".marker"))[0])
+  expect (tab.address() == "/?dive={dive}&colony={next_seed}") == not is_kept
 }
