@@ -1,0 +1,87 @@
+// Where the browser puts the reveal's names and flags.
+import test_tabs { BoundingBox, BrowserTab, css, wait }
+import ../rules/dive { Dive }
+import ../rules/puzzle { Puzzle }
+import ./helpers { give_up, open_paused }
+
+with test_tabs
+
+const both_views: List<Text> = ["Seafloor", "Family tree"]
+
+fn revealed(shown: Puzzle, accused: Str, width: Int, height: Int) -> BrowserTab {
+  tab = open_paused("/?dive={shown.dive.name}&colony={shown.seed}")
+  tab.resize(width, height)
+  give_up(tab, accused)
+  tab
+}
+
+fn settle_in(tab: BrowserTab, arrangement: Str) {
+  tab.click(arrangement)
+  wait(3s)
+}
+
+// The shells' middles, and the heads on the picked crab's chain, that a name or a flag lies on.
+fn covered(tab: BrowserTab, shown: Puzzle, picked: Str) -> List<Text> {
+  markers = tab.bounding_boxes(css(".marker"))
+  spacing = markers[0].width / 0.86
+  var shells = Map<CrabId, Point>()
+  for index, crab in shown.colony.in_reading_order() {
+    box = markers[index]
+    shells[crab] = Point {
+      x: box.x + box.width / 2.0,
+      y: box.y + box.height / 2.0 + 0.09 * spacing,
+    }
+  }
+
+  covers = tab.bounding_boxes(css(".named .name, .flag"))
+  var found =
+    shells.keys().filter(crab => is_under(shells[crab], covers)).map(crab => shown.names[crab])
+  head_length = 0.012 * tab.bounding_box(css(".crabs")).width
+  chain = shown.colony.chain_to(shown.names.find(picked) else panic("there's no such crab"))
+  for i in 1..chain.size {
+    (from, to) = (shells[chain[i - 1]], shells[chain[i]])
+    head = [0.0, 0.5, 1.0].map(
+      share => to.toward(from, (0.18 * spacing + share * head_length) / from.distance_to(to))
+    )
+    if head.any(point => is_under(point, covers)) {
+      found.push("the arrow to {shown.names[chain[i]]}")
+    }
+  }
+
+  found
+}
+
+fn is_under(point: Point, covers: [BoundingBox]) -> Bool {
+  covers.any(
+    box => box.x <= point.x <= box.x + box.width and box.y <= point.y <= box.y + box.height
+  )
+}
+
+test "on a desktop, no name hides Suki in Abyss 758790, or the arrow to Lint in Abyss 4242" {
+  set_time_limit(120s)
+  (seed, accused, arrangement) =
+    each((u32(758_790), "Olaf", "Family tree"), (4242, "Lint", "Seafloor"))
+  shown = Puzzle(:abyss, seed)
+  tab = revealed(shown, accused, 1280, 800)
+  settle_in(tab, arrangement)
+  expect covered(tab, shown, accused) == []
+}
+
+test "on a phone, Abyss 7 has every crab in sight, both flags, and its whole chain under Claws" {
+  set_time_limit(120s)
+  shown = Puzzle(:abyss, 7)
+  tab = revealed(shown, "Zed", 390, 844)
+  settle_in(tab, each(both_views))
+  expect covered(tab, shown, "Zed") == []
+  expect tab.texts(css(".marker:has(.crown)")) == ["Dot"]
+  expect tab.texts(css(".marker:has(.accused)")) == ["Zed"]
+  expect tab.texts(css(".trace strong"))
+    == ["Dot", "Gus", "Rex", "Lulu", "Una", "Fuzz", "Quin", "Puff", "Zed"]
+}
+
+test "where there's room, the whole chain is named" {
+  set_time_limit(120s)
+  tab = revealed(Puzzle(:glow, 7), "Kiwa", 1280, 800)
+  settle_in(tab, each(both_views))
+  expect tab.texts(css(".named")) == ["Fern", "Tuft", "Kiwa", "Lint"]
+}
