@@ -1,8 +1,9 @@
 // Where the browser puts the reveal's names and flags.
+import random
 import test_tabs { BoundingBox, BrowserTab, css, wait }
 import ../rules/dive { Dive }
 import ../rules/puzzle { Puzzle }
-import ./helpers { give_up, open_paused }
+import ./helpers { crab_named, give_up, next_frames, open_paused }
 
 with test_tabs
 
@@ -84,4 +85,22 @@ test "where there's room, the whole chain is named" {
   tab = revealed(Puzzle(:glow, 7), "Kiwa", 1280, 800)
   settle_in(tab, each(both_views))
   expect tab.texts(css(".named")) == ["Fern", "Tuft", "Kiwa", "Lint"]
+}
+
+test "no name or flag hides a crab or the picked chain, as the pick, the view and the width change" {
+  set_time_limit(240s)
+  dive = each(Dive.all)
+  var rng = random.stream(each(0..2), Int(dive))
+  shown = Puzzle(dive, u32(rng.below(1_000_000)))
+  tab = revealed(shown, shown.names[rng.below(dive.crab_count)], 1280, 800)
+  for arrangement in both_views {
+    settle_in(tab, arrangement)
+    for width in [390, rng.between(391, 895), rng.between(896, 2000)] {
+      tab.resize(width, 1000)
+      picked = shown.names[rng.below(dive.crab_count)]
+      tab.click(crab_named(picked))
+      next_frames()
+      expect covered(tab, shown, picked) == [] and tab.count(css(".flag")) == 2
+    }
+  }
 }
