@@ -1,12 +1,13 @@
 // An arrow runs the way that the moves do, from a model to the crab that copies it.
 import browser
 import ../rules/colony { Colony, CrabId }
-import ../rules/layout { Layout, Point }
+import ../rules/layout { Circle, Layout, Point }
 import ../rules/round { Round }
 import ./brush { Pen }
 
 const ink = "#07111c"
 const head_length = 12.0
+const delay_radius = 8.5
 
 // A mistake runs to one side of the line between its crabs, since real links may lie along that.
 pub table Kind | color: Str | thickness: F64 | sidestep: F64 {
@@ -83,6 +84,27 @@ pub fn paint_delays(pen: Pen, all: [Arrow], arranged: Layout) {
   }
 }
 
+// What a name or a flag has to keep off: each delay, and the head of each arrow that stands out.
+pub fn to_keep_in_sight(all: [Arrow], arranged: Layout) -> List<Circle> {
+  var found = List<Circle>()
+  for arrow in all {
+    if arrow.delay is not none {
+      found.push(Circle { center: middle(arrow, arranged), radius: delay_radius })
+    }
+
+    if arrow.kind != :link { found.push(around_head(arrow, arranged)) }
+  }
+
+  found
+}
+
+// This circle goes through the three corners of the widest head.
+fn around_head(arrow: Arrow, arranged: Layout) -> Circle {
+  (from, to) = ends(arrow, arranged)
+  radius = 0.71 * head_length
+  Circle { center: to - direction(from, to) * radius, radius }
+}
+
 // In the family tree, any link may happen to lie where a mistake runs.
 fn back_to_front(all: [Arrow]) -> List<Arrow> { all.sorted_by(arrow => arrow.kind == :mistake) }
 
@@ -97,10 +119,9 @@ fn direction(from: Point, to: Point) -> Point { (to - from) / max(from.distance_
 
 fn quarter_turn(along: Point) -> Point { Point { x: -along.y, y: along.x } }
 
-// An arrow stops short of both shells, which sit a little below their crabs' places.
+// An arrow stops short of both shells.
 fn ends(arrow: Arrow, arranged: Layout) -> (Point, Point) {
-  drop = Point { x: 0.0, y: arranged.spacing * 0.09 }
-  (from, to) = (arranged.places[arrow.model] + drop, arranged.places[arrow.follower] + drop)
+  (from, to) = (arranged.shell(arrow.model), arranged.shell(arrow.follower))
   gap = arranged.spacing * 0.18 / max(from.distance_to(to), arranged.spacing * 0.4)
   aside = quarter_turn(direction(from, to)) * arrow.kind.sidestep
   (from.toward(to, gap) + aside, to.toward(from, gap) + aside)
@@ -131,7 +152,7 @@ fn paint_head(pen: Pen, kind: Kind, tip: Point, along: Point) {
 
 fn paint_delay(pen: Pen, kind: Kind, center: Point, delay: Int) {
   pen.fill_style = kind.color
-  brush.dot(pen, center, 8.5)
+  brush.dot(pen, center, delay_radius)
   pen.fill_style = ink
   pen.font = "bold 13px system-ui, sans-serif"
   pen.text_align = :center

@@ -1,9 +1,7 @@
-import random
-import ../rules/colony { Link }
 import ../rules/dive { Dive }
 import ../rules/family_tree
 import ../rules/puzzle { Puzzle }
-import ../rules/samples { small_colony }
+import ../rules/samples { bushy_colony, small_colony }
 
 test "the whole tree has an arrow for each link, marked with its delay" {
   tree = of_tree(small_colony(), [0, 5, 6], 1.0)
@@ -35,27 +33,6 @@ test "no delay's disk covers another's digit" (dive: Dive, seed: u32) {
 test "the delays are apart in Abyss's colony 4364, whose family tree is unusually wide" {
   crabs = Puzzle(:abyss, 4364).colony
   expect_delays_apart(crabs, family_tree.of(crabs))
-}
-
-// Each time, a crab with the most room around it gets a follower on every free side.
-fn bushy_colony(dive: Dive, seed: u32) -> Colony {
-  var rng = random.new(seed), free = dive.ground().spots
-  var crabs = Colony(free.remove(rng.below(free.size)))
-  while not free.is_empty() {
-    var models = crabs.in_reading_order()
-    rng.shuffle(edit models)
-    model = models.max_by(id => free.count(spot => spot.touches(crabs.crabs[id].spot)))
-      else panic("the colony is empty")
-    for spot in free {
-      if spot.touches(crabs.crabs[model].spot) and crabs.is_free(spot) {
-        crabs.add_follower(spot, Link { model, delay: 1 })
-      }
-    }
-
-    free.retain(spot => crabs.is_free(spot))
-  }
-
-  crabs
 }
 
 test "the delays are apart in the bushiest trees that a map can hold" (dive: Dive, seed: u32) {

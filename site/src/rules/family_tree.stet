@@ -3,7 +3,7 @@ import ./colony { Colony, CrabId, leader }
 import ./layout { Layout, Point }
 
 // These leave room for the rows' labels, and for the controls above the tree.
-const left = 110.0
+pub const left = 110.0
 const right = layout.width - 55.0
 const top = 130.0
 const bottom = layout.height - 62.0

@@ -1,5 +1,6 @@
 // Where things are in the picture, which has the same units at any size of screen.
 import random
+import ./colony { CrabId }
 import ./puzzle { Puzzle }
 
 pub const width = 1000.0
@@ -15,8 +16,15 @@ pub Point is vector
 pub fn Point.distance_to(self, other: Point) -> F64 { (other.x - @x).hypot(other.y - @y) }
 pub fn Point.toward(self, other: Point, share: F64) -> Point { self + (other - self) * share }
 
+pub data Circle { center: Point, radius: F64 }
+
 // Each crab's place, and how much room it has.
 pub data Layout { places: List<Point>, spacing: F64 }
+
+// The middle of a crab's shell, which sits a little below its place.
+pub fn Layout.shell(self, crab: CrabId) -> Point {
+  @places[crab] + Point { x: 0.0, y: @spacing * 0.09 }
+}
 
 pub fn Layout.toward(self, other: Layout, share: F64) -> Layout {
   Layout {

@@ -1,4 +1,6 @@
+import random
 import ./colony { Colony, Link }
+import ./dive { Dive }
 import ./spot { Spot }
 
 // This colony's answers were worked out by hand. Crab 4 sits beside the leader, but is three links
@@ -14,5 +16,26 @@ pub fn small_colony() -> Colony {
   crabs.add_follower(Spot { row: 0, column: 1 }, Link { model: 2, delay: 2 })
   crabs.add_follower(Spot { row: 0, column: 5 }, Link { model: 0, delay: 9 })
   crabs.add_follower(Spot { row: 1, column: 6 }, Link { model: 5, delay: 1 })
+  crabs
+}
+
+// Each time, a crab with the most room around it gets a follower on every free side.
+pub fn bushy_colony(dive: Dive, seed: u32) -> Colony {
+  var rng = random.new(seed), free = dive.ground().spots
+  var crabs = Colony(free.remove(rng.below(free.size)))
+  while not free.is_empty() {
+    var models = crabs.in_reading_order()
+    rng.shuffle(edit models)
+    model = models.max_by(id => free.count(spot => spot.touches(crabs.crabs[id].spot)))
+      else panic("the colony is empty")
+    for spot in free {
+      if spot.touches(crabs.crabs[model].spot) and crabs.is_free(spot) {
+        crabs.add_follower(spot, Link { model, delay: 1 })
+      }
+    }
+
+    free.retain(spot => crabs.is_free(spot))
+  }
+
   crabs
 }

@@ -1,0 +1,102 @@
+import ../rules/colony { Colony }
+import ../rules/dive { Dive }
+import ../rules/puzzle { Puzzle }
+import ../rules/samples { bushy_colony }
+
+// These are about the sizes that the page measures, in a picture that's this many pixels wide.
+fn request(
+  crabs: Colony,
+  seafloor: Layout?,
+  accused: CrabId,
+  picked: CrabId,
+  pixels: F64,
+) -> Request {
+  chain = crabs.chain_to(picked)
+  em = max(10_000.0 / pixels, 15.0)
+  Request {
+    arranged: seafloor else family_tree.of(crabs),
+    is_family_tree: seafloor is none,
+    arrows: arrows.of_tree(crabs, chain, 1.0),
+    accused,
+    flag_size: 16_000.0 / pixels,
+    names: Map.of(chain, crab => (crab, Point { x: 2.4 + 0.6 * F64(crab % 4), y: 1.25 } * em)),
+  }
+}
+
+fn is_under(point: Point, label: Label, margin: F64) -> Bool {
+  (point.x - label.center.x).abs() < label.size.x / 2.0 + margin
+    and (point.y - label.center.y).abs() < label.size.y / 2.0 + margin
+}
+
+// This works out the shells, heads and delays for itself.
+fn expect_tree_in_sight(wanted: Request) {
+  (placed, spacing) = (place(wanted), wanted.arranged.spacing)
+  shells = wanted.arranged.places.map(place => Point { ..place, y: place.y + 0.09 * spacing })
+  all = [(leader, placed.crown), (wanted.accused, placed.accused)]
+    + placed.names.map((crab, name) => (crab, name))
+  for index, (crab, label) in all {
+    expect not shells.any(shell => is_under(shell, label, 0.1 * spacing))
+    expect is_under(shells[crab], label, 0.35 * spacing)
+    expect not all[..index].any(other => label.overlaps(other.1))
+    for arrow in wanted.arrows {
+      (from, to) = (shells[arrow.model], shells[arrow.follower])
+      head = to.toward(from, (0.18 * spacing + 6.0) / from.distance_to(to))
+      expect not is_under(from.toward(to, 0.5), label, 6.0)
+      expect arrow.kind == :link or not is_under(head, label, 4.0)
+    }
+  }
+}
+
+test "each label is by its crab, and clear of the tree and the other labels" (
+  dive: Dive,
+  seed: u32,
+  accused: u8,
+  picked: u8,
+  wider: u8,
+) {
+  shown = Puzzle(dive, seed)
+  (count, crabs) = (dive.crab_count, shown.colony)
+  for seafloor in [some(layout.on_seafloor(shown)), none] {
+    for pixels in [374.0, 374.0 + 4.0 * F64(wider)] {
+      expect_tree_in_sight(request(crabs, seafloor, accused % count, picked % count, pixels))
+    }
+  }
+}
+
+test "on a phone, there's room for a flag by any crab of the bushiest trees" (seed: u32) {
+  crabs = bushy_colony(:abyss, seed)
+  for crab in 0..crabs.size() {
+    expect_tree_in_sight(request(crabs, none, crab, crab, 374.0))
+  }
+}
+
+test "a desktop has room for nearly every name, and a phone for most" {
+  (pixels, least_percent) = each((832.0, 95), (374.0, 70))
+  var (asked, named) = (0, 0)
+  for seed in u32(0)..50 {
+    shown = Puzzle(:abyss, seed)
+    for seafloor in [some(layout.on_seafloor(shown)), none] {
+      wanted = request(shown.colony, seafloor, 47, 47, pixels)
+      asked += wanted.names.size
+      named += place(wanted).names.size
+    }
+  }
+
+  expect 100 * named >= least_percent * asked
+}
+
+test "no label hides the head of a wrong guess" (seed: u32, asked: u8) {
+  shown = Puzzle(:abyss, seed)
+  (follower, arranged) = (1 + Int(asked) % 47, layout.on_seafloor(shown))
+  for model in shown.colony.neighbors_of(follower) {
+    var wanted = request(shown.colony, arranged, model, follower, 374.0)
+    wanted.arrows.push(Arrow { model, follower, kind: :mistake })
+    (from, to) = (arranged.shell(model), arranged.shell(follower))
+    along = (to - from) / from.distance_to(to)
+    head = to - along * (0.18 * arranged.spacing + 6.0) + Point { x: -along.y, y: along.x } * 11.0
+    placed = place(wanted)
+    for label in placed.names.values() + [placed.crown, placed.accused] {
+      expect not is_under(head, label, 4.0)
+    }
+  }
+}
