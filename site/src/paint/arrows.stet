@@ -26,7 +26,11 @@ pub fn of_guesses(played: Round) -> List<Arrow> {
   })
 }
 
-pub fn of_mistakes(played: Round) -> List<Arrow> {
+pub fn of_reveal(played: Round, picked: [CrabId], growth: F64) -> List<Arrow> {
+  of_mistakes(played) + of_tree(played.puzzle.colony, picked, growth)
+}
+
+fn of_mistakes(played: Round) -> List<Arrow> {
   of_guesses(played)
     .filter(arrow => played.puzzle.colony.model_of(arrow.follower) != arrow.model)
     .map(arrow => Arrow { ..arrow, kind: :mistake })

@@ -19,6 +19,7 @@ pub var walked = 0.0
 live seafloor = layout.on_seafloor(game.shown)
 pub live family = family_tree.of(game.shown.colony)
 pub live arranged = @seafloor.toward(@family, @walked)
+pub live settled = if @is_family_tree { @family } else { @seafloor }
 
 pub fn set_family_tree(is_on: Bool) { @is_family_tree = is_on }
 pub fn set_lined_up(is_on: Bool) { @is_lined_up = is_on }

@@ -35,7 +35,8 @@
 }
 
 .subject .name { background: var(--primary); color: #1a1208 }
-.named .name, .marker:has(.flag) .name, .marker:focus-visible .name { opacity: 1 }
+.named .name, .marker:focus-visible .name, .revealed .marker:focus .name { opacity: 1 }
+:not(.revealed) > .marker:has(.flag) .name { opacity: 1 }
 .marker[aria-pressed="true"] .name { background: #fff3e0; color: #1a1208 }
 
 /* The arrows' delays lie just where a ring and the foot of a name would be. */
@@ -44,6 +45,7 @@
 
 /* In the family tree, a name below its crab would run into a delay. */
 .family-tree .name { top: 60%; left: 90%; translate: 0 -50% }
+.family-tree .leftward { left: 10%; translate: -100% -50% }
 
 .flag {
   position: absolute;
@@ -58,11 +60,21 @@
 }
 
 .flag :global(svg) { width: 66%; height: 66% }
-.crown { bottom: 56%; background: #ffd646; box-shadow: 0 0 16px #ffd646 }
+.crown { background: #ffd646 }
 .accused { bottom: 86%; rotate: 180deg; background: #fff3e0 }
 
-/* In the family tree, a flag above its crab would run into a delay too. */
-.family-tree .accused { inset: 60% 90% auto auto; translate: 0 -50%; rotate: 90deg }
+/* In the reveal, paint/labels.stet finds a place for each flag, and for the names that fit. */
+.revealed .placed {
+  inset: 50% auto auto 50%;
+  translate: calc(var(--x) * 1cqw - 50%) calc(var(--y) * 1cqw - 50%);
+}
+
+.flag.placed { width: calc(var(--width) * 1cqw); rotate: none; pointer-events: none }
+.accused.placed :global(svg) { rotate: calc(var(--turn) * 1rad) }
+
+/* The name of a crab that has the pointer or the focus is in front of the other names. Those go
+   back, since it would pass the delays if it came forward. */
+.revealed .marker:not(:hover, :focus), .flag.placed { z-index: -1 }
 
 @media (hover: hover) {
   .marker[aria-pressed="false"]:enabled:hover { box-shadow: 0 0 0 1.5px rgb(255 243 224 / 0.45) }

@@ -1,28 +1,79 @@
 // A button lies over each crab, so that it can be reached by a pointer, a key or a screen reader.
+import browser
 import icons { Icon }
+import ../paint/arrows
+import ../paint/labels { Label, Labels }
 import ../rules/colony { CrabId, leader }
 import ../rules/layout { Layout, Point }
+import ../state/finale
 import ../state/game
 
+const least_flag_pixels = 16.0
+const percent_per_unit = 100.0 / layout.width
+
 pub view Markers(arranged: Layout, is_family_tree: Bool) {
+  // These are in pixels. The names are measured, since their font is the device's.
+  var picture_width = 0.0
+  var name_sizes = Map<CrabId, Point>()
+
   live crabs = game.shown.colony.in_reading_order()
+  live placed = place_labels(@picture_width, @name_sizes)
 
   <div
     class.revealed={game.is_revealed}
     class.family-tree={is_family_tree}
     role="group"
     aria-label="Crabs"
+    on.mount={ResizeObserver(_ => @picture_width = size_of(element).x).observe(element)}
   >
     for crab in @crabs {
-      <Marker crab={crab} place={arranged.places[crab]} size={arranged.spacing}/>
+      <Marker
+        crab={crab}
+        place={arranged.places[crab]}
+        size={arranged.spacing}
+        placed={@placed}
+        on.measure_name={@name_sizes[crab] = value}
+      />
     }
   </div>
 }
 
-view Marker(crab: CrabId, place: Point, size: F64) {
+fn size_of(element: HTMLElement) -> Point {
+  bounds = element.get_bounding_client_rect()
+  Point { x: bounds.width, y: bounds.height }
+}
+
+// The places are chosen for the grown tree and the settled crabs, so that they don't flicker.
+fn place_labels(picture_width: F64, name_sizes: Map<CrabId, Point>) -> Labels? {
+  :revealed(accused) = game.current.phase else return none
+  if picture_width == 0.0 { return none }
+  pixel = layout.width / picture_width
+  var names = Map<CrabId, Point>()
+  for crab in [game.subject else leader, leader, accused] + game.compared {
+    if name_sizes.get(crab) is some(size) { names[crab] = size * pixel }
+  }
+
+  labels.place(labels.Request {
+    arranged: finale.settled,
+    is_family_tree: finale.is_family_tree,
+    arrows: arrows.of_reveal(game.current, game.compared, 1.0),
+    accused,
+    flag_size: max(least_flag_pixels * pixel, 0.22 * finale.settled.spacing),
+    names,
+  })
+}
+
+view Marker(crab: CrabId, place: Point, size: F64, placed: Labels?, on.measure_name: Point) {
+  live name: Label? = placed?.names.get(crab)
+
+  // In the family tree, a name that was left off shows to the right, unless the picture's edge or
+  // its crab's flag is there.
+  live is_leftward = place.x > 0.8 * layout.width
+    or (game.current.accused() == crab and placed is some(all) and all.accused.center.x > place.x)
+
   <button
     class="plain marker"
-    class.named={game.compared.has(crab)}
+    class.named={if game.is_revealed { @name is not none } else { game.compared.has(crab) }}
     class.subject={game.subject == crab}
     aria-pressed={game.chosen == crab}
     disabled={not game.can_point_at(crab)}
@@ -31,14 +82,53 @@ view Marker(crab: CrabId, place: Point, size: F64) {
     style.width="{86.0 * size / layout.width}%"
     on.click={game.point_at(crab)}
   >
-    <span class="name">{game.name_of(crab)}</span>
+    <Pinned
+      class="name"
+      class.leftward={@is_leftward}
+      crab={crab}
+      label={@name}
+      on.mount={ResizeObserver(_ => on.measure_name(size_of(element))).observe(element)}
+    >
+      {game.name_of(crab)}
+    </Pinned>
     if game.current.accused() == crab {
-      <span class="flag accused" role="img" aria-label="whom you accused">
+      <Pinned
+        class="flag accused"
+        crab={crab}
+        label={placed?.accused}
+        role="img"
+        aria-label="whom you accused"
+      >
         <Icon name={icons.pointer}/>
-      </span>
+      </Pinned>
     }
     if game.is_revealed and crab == leader {
-      <span class="flag crown" role="img" aria-label="the leader"><Icon name={icons.crown}/></span>
+      <Pinned
+        class="flag crown"
+        crab={crab}
+        label={placed?.crown}
+        role="img"
+        aria-label="the leader"
+      >
+        <Icon name={icons.crown}/>
+      </Pinned>
     }
   </button>
+}
+
+// A name or a flag. With no label, it goes where the styles put it.
+view Pinned(crab: CrabId, label: Label?, children: view(), ...span) {
+  live offset = label.map(it => (it.center - finale.settled.places[crab]) * percent_per_unit)
+  live to_shell = label.map(it => finale.settled.shell(crab) - it.center)
+
+  <span
+    class.placed={label is not none}
+    style.--x={@offset?.x}
+    style.--y={@offset?.y}
+    style.--width={label.map(it => it.size.x * percent_per_unit)}
+    style.--turn={@to_shell.map(it => it.x.atan2(-it.y))}
+    ...
+  >
+    children()
+  </span>
 }

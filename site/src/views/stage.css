@@ -1,5 +1,6 @@
 .stage {
   position: relative;
+  isolation: isolate;
   container-type: inline-size;
   aspect-ratio: 4 / 3;
   overflow: hidden;
@@ -17,5 +18,6 @@ canvas {
   transition: opacity 1s;
 }
 
+canvas:not(.delays) { z-index: -2 }
 .dimmed { opacity: 0.25 }
 .delays { pointer-events: none }

@@ -19,7 +19,7 @@ live looks = List.filled_by(game.shown.colony.size(), crab => Look {
 })
 
 live links = if game.is_revealed {
-  arrows.of_mistakes(game.current) + arrows.of_tree(game.shown.colony, game.compared, finale.growth)
+  arrows.of_reveal(game.current, game.compared, finale.growth)
 } else {
   arrows.of_guesses(game.current)
 }
