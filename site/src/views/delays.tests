@@ -97,6 +97,17 @@ test "the delays are in front of all else in the picture, so nothing can hide on
   expect tab.count(css(".stage > canvas:last-child")) == 1
 }
 
+const marker_styles: Str = embed "markers.css"
+const stage_styles: Str = embed "stage.css"
+const control_styles: Str = embed "tree_controls.css"
+
+// The script in_sight.py checks the result in screenshots, whatever style has caused it.
+test "none of the picture's styles brings anything forward, out of the page's order" {
+  for sheet in [marker_styles, stage_styles, control_styles] {
+    expect sheet.lines().filter(line => line.replace("z-index: -", "").contains("z-index")) == []
+  }
+}
+
 // The label beside the change of rhythm that a row had this many ticks ago.
 fn on_trace(tab: BrowserTab, row: Int, ticks_ago: Int) -> Text {
   scale = tab.bounding_box(css(".ribbons")).width / 366.0
