@@ -34,3 +34,11 @@ test "guesses that no player could have made are refused" {
   )
   expect reopened(:glow, glow_round.replace(right, wrong)) is none
 }
+
+test "a reveal takes no more room than its questions did, so a full browser can still keep it" {
+  var played = Round(Puzzle(:glow, 7))
+  played.accuse(4)
+  asking = json.encode(of(played))
+  played.finish()
+  expect json.encode(of(played)).size <= asking.size
+}
