@@ -6,18 +6,35 @@ Dozens of yeti crabs wave their claws around a seafloor vent. One improvises, an
 2. **Say whom five others copy.** Hiccups get copied too, so a crab's model has all of its hiccups but one, a little earlier.
 3. **See the reveal.** It draws the tree of imitation, on the seafloor or as a family tree, and lines up the claws from the leader to any crab. Take out the delays, and the whole colony dances as one.
 
-There are three dives. Glow has 24 crabs, whose fur takes each rhythm's color. Gloom has 36 in the dark, with three lamps, and Abyss has 48 quick ones, with one lamp. Press `?` for the keys. The browser keeps your best score in each dive, but not a round in progress, so it asks before you leave one. A phone's browser may not ask. At the end you can copy a link that gives a friend the same colony.
+There are three dives. Glow has 24 crabs, whose fur takes each rhythm's color. Gloom has 36 in the dark, with three lamps, and Abyss has 48 quick ones, with one lamp. Press `?` for the keys. The browser keeps your rounds, and your best score in each dive. At the end you can copy a link that gives a friend the same colony.
 
-It's written in Stet, whose pages are experimental, and has only been tried in Chromium. It needs Node 22.15 or later, and the page tests need Chromium.
+It's written in Stet, whose pages are experimental, and has only been tried in Chromium. It needs Node 22.15 or later, the page tests need Chromium, and the script in test/ needs Python 3 too.
 
     stet run --watch                  # serves it at http://127.0.0.1:8080
     stet prove --thorough             # proves the claims
     stet test --thorough --scripts    # runs the tests
     stet release                      # writes the site to site/dist
 
+## Kept rounds
+
+- Each colony's lamps, accusation, answers and reveal are saved as you make them, by its dive and number. The tick and the picked crab aren't.
+- A revealed colony opens at its reveal, so it's scored once. A round in its questions opens at the first unanswered one, or else at the fifth.
+- Tabs on one colony share one round, and follow each other's moves. Tabs on different colonies don't disturb each other.
+- From your first lamp or accusation, the address names the colony.
+- An address with no colony opens the round of your latest saved move. It deals a fresh colony if there's no such round, if that's revealed, if you left it by "Leave", or if the address names another dive. A round that you left still opens by its link, and another move makes it the latest again.
+- A colony that's kept is never dealt.
+- A kept round that's damaged, or breaks a rule, opens unplayed. Other rounds and the best scores stay.
+- The page never drops a round, so the only limit is the browser's storage. A round takes about 100 characters, and the usual 5 MB holds over 20,000.
+- If a move can't be saved, you can still play the round out, and the browser asks before you leave it unfinished, though a phone's may not. Unsaved moves are saved with the next one that can be. Before the reveal, they give way to any that another tab saves.
+- The browser has no lock on its storage, and writes it to disk a little late. So of two tabs' moves within a few milliseconds one may be lost, and a crash of the whole browser can lose the last minute's.
+
+## Names and flags in the reveal
+
+Once the crabs have settled, in both views and from 390 pixels wide, no name or flag covers a crab's shell, a delay, or the head of a wrong guess or of an arrow on the picked chain. The leader and the accused always have their flags, which shrink in a crowd. A name with no clear place by its crab is left off. It still shows while the pointer or the focus is on that crab, and may then cover anything but a delay. The Claws tab names the whole chain.
+
 ## The rules
 
-These are **proved**, for every call that returns. The proofs are of site/src/rules and the tree's list of arrows. They stop short of what the page passes to that code, and of what it draws with the answers.
+These are **proved**, for every call that returns. The proofs are of site/src/rules, the tree's list of arrows and the placing of names. They stop short of what the page passes to that code, and of what it draws with the answers.
 
 The colony:
 
@@ -43,6 +60,11 @@ A round:
 - A round has a total just when it's been revealed. That's the credit plus 10 for each right link, and is 100 just when every guess is right.
 - Each arrow that's listed for the tree is a real link, with that link's delay. Once the tree has grown, no link is left out.
 
+A kept round:
+
+- Any round's moves read back from their text, and reopen as that same round, with the same lamps left and the same total.
+- Kept moves are accepted just when they keep the rules above for lamps, the accusation, answers and the reveal.
+
 These are **checked on every call**, by a panic, and the tests have never met one:
 
 - A colony grows at random until it has filled its map. That it doesn't get stuck first isn't proved. It could only do so on a map that's in two pieces, and then every seed would fail the tests.
@@ -55,11 +77,14 @@ These are **only tested**:
 - The order of the questions.
 - All that the page does and shows. The page tests play a known colony, and read back its scores and lists, and the pixels of its crabs, traces and arrows.
 - The delays that are painted on the arrows and the traces, which the tests read back by the shapes of their digits. They're on the picture's front layer, and clear of each other in generated colonies, including very bushy ones.
+- Saving each move, sharing it between tabs, choosing which round to open, and the best scores. Two tabs take turns at drawn rounds, with a break after every move, beside a round that has none.
+- Where the names and flags go, and that a flag always finds a clear place, in generated colonies and in the browser's own layout. It's proved only that a name keeps off the circles that it's told to, and not that those are where the shells, heads and delays are.
+- That no style hides a delay or a shell, and that a name which was left off shows for the pointer and the focus. test/in_sight.py looks at screenshots of one colony on a phone.
 - The tree's arrows and delays leave some of each wrong guess in sight, in generated colonies.
 
 ## The code
 
-In site/src, rules/ has the colony, the dance and the score, with no vars or views. state/ has the vars, paint/ draws on the canvases, and views/ has the markup.
+In site/src, rules/ has the colony, the dance, the score and a round's moves, with no vars or views. state/ has the vars and the storage, paint/ draws on the canvases and places the names, and views/ has the markup. A kept round holds only its moves, so a dive and a number must always give the same puzzle.
 
 The page uses Stet's look, icons, dialog, tabs, toasts, tooltips, shortcuts and data table. It leaves out three parts that might have fitted:
 
