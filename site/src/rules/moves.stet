@@ -44,7 +44,6 @@ fn with_lamps(shown: Puzzle, lamps: [CrabId]) -> Round? {
 
   var played = Round(shown)
   for index, lamp in lamps {
-    invariant identical(played.puzzle.value, shown) and played.phase == :watching
     invariant played.lamps == lamps[..index]
 
     if lamp >= shown.colony.size() or not played.can_place_lamp(lamp) { return none }
@@ -67,7 +66,6 @@ fn with_answers(asked: Round, answers: [CrabId?]) -> Round? {
   if answers.size != asked.questions.size { return none }
   var played = copy asked
   for index, answer in answers {
-    invariant differ_only_in_answers(played, asked)
     invariant every other, question in played.questions {
       question.answer == if other < index { answers[other] } else { none }
     }

@@ -99,11 +99,6 @@ pub fn Round.can_place_lamp(self, crab: CrabId) -> Bool {
   claim result
     == (@phase is :watching and @lamps_left() > 0 and lights_more(@puzzle.colony, @lamps, crab))
 
-  prove every other in 0..@puzzle.colony.size() {
-    lights(@puzzle.colony, crab, other)
-      == (other == crab or @puzzle.colony.neighbors_of(crab).has(other))
-  }
-
   @lamps_left() > 0
     and not (@is_lit(crab) and @puzzle.colony.neighbors_of(crab).all(other => @is_lit(other)))
 }
