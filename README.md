@@ -6,7 +6,7 @@ Dozens of yeti crabs wave their claws around a seafloor vent. One improvises, an
 2. **Say whom five others copy.** Hiccups get copied too, so a crab's model has all of its hiccups but one, a little earlier.
 3. **See the reveal.** It draws the tree of imitation, on the seafloor or as a family tree, and lines up the claws from the leader to any crab. Take out the delays, and the whole colony dances as one.
 
-There are three dives. Glow has 24 crabs, whose fur takes each rhythm's color. Gloom has 36 in the dark, with three lamps, and Abyss has 48 quick ones, with one lamp. Press `?` for the keys. The browser keeps your rounds, and your best score in each dive. At the end you can copy a link that gives a friend the same colony.
+There are three dives. Glow has 24 crabs, whose fur takes each rhythm's color. Gloom has 36 in the dark, with three lamps, and Abyss has 48 quick ones, with one lamp. A crab in the dark is dim, but its claws and bubbles can still be followed, and each lamp hangs over the crab that it was put by. Press `?` for the keys. The browser keeps your rounds, and your best score in each dive. At the end you can copy a link that gives a friend the same colony.
 
 It's written in Stet, whose pages are experimental, and has only been tried in Chromium. It needs Node 22.15 or later, the page tests need Chromium, and the script in test/ needs Python 3 too.
 
@@ -28,9 +28,41 @@ It's written in Stet, whose pages are experimental, and has only been tried in C
 - If a move can't be saved, you can still play the round out, and the browser asks before you leave it unfinished, though a phone's may not. Unsaved moves are saved with the next one that can be. Before the reveal, they give way to any that another tab saves.
 - The browser has no lock on its storage, and writes it to disk a little late. So of two tabs' moves within a few milliseconds one may be lost, and a crash of the whole browser can lose the last minute's.
 
-## Names and flags in the reveal
+## Expeditions
 
-Once the crabs have settled, in both views and from 390 pixels wide, no name or flag covers a crab's shell, a delay, or the head of a wrong guess or of an arrow on the picked chain. The leader and the accused always have their flags, which shrink in a crowd. A name with no clear place by its crab is left off. It still shows while the pointer or the focus is on that crab, and may then cover anything but a delay. The Claws tab names the whole chain.
+An expedition is a daily challenge in which looking costs something. `?expedition=N` is Glow N, Gloom N and Abyss N, in that order, each with its usual lamps, questions, reveal and total. N is any colony number, and outranks a dive or a colony in the address. A bad N is ignored. The header's "Expedition" opens today's, whose number is your local date, as in 20270108.
+
+**Nothing can stop you studying a colony by its ordinary link beforehand.** Looking leaves nothing in the browser, so an expedition's score is on your honor.
+
+Air and film:
+
+- One tank of 30 breaths serves all three colonies. Breaths spent and breaths left always make 30.
+- A colony begins paused at tick 0, with ticks 0 to 10 on film. "Film a second more", or F, spends a breath, adds the next ten ticks and plays them. It works until that colony's reveal, while there's air, and you can finish with none. Holding F down spends just one.
+- The film is free to replay, step, slow and scrub. Steps stop at both ends. Play stops at the end, and pressed there starts from 0.
+- Until the reveal, nothing in the picture or the traces comes from a tick that isn't on film, including those before 0. The reveal shows the whole dance.
+- Ten breaths in a colony are enough to work out its leader and your five links.
+
+The score:
+
+- At each reveal, "Go on" leads to the next colony, and after Abyss to the summary.
+- The score is the three totals, plus 2 for each breath left. "Copy my result" copies it with the expedition's link, and names no crab. "Another expedition" deals a number with nothing kept.
+- Each total counts for its dive's best at its reveal, and the score counts for your best expedition at the third.
+
+Keeping it:
+
+- A breath is a move. From its first move, an expedition is kept, shared by tabs and guarded against leaving, as a round is, until its third reveal. The address names it as soon as it's open.
+- No reload, link or second tab gives a kept breath back. So until the third reveal, moves that couldn't be saved give way to any that another tab saves, even if they include a reveal.
+- If any of it is damaged or breaks a rule, all of it opens unplayed.
+- It reopens at its first unrevealed colony, or else at its summary. A tab that's at a reveal stays there while another goes on.
+- An address that names no expedition, dive or colony returns to it if it has your latest move, is unfinished, and wasn't left by "Leave".
+- A colony is still scored once. If one of the three has an ordinary round kept, the expedition can't begin, and the page names the first such colony. A damaged round doesn't count, since it opens unplayed.
+- Once it has begun, its colonies are never dealt. Their ordinary links, and tabs already on them, go to the expedition, at that colony's reveal if it has one.
+
+## Names and flags
+
+During the questions, neither the accused's flag nor a name covers the head of a guess's arrow. One that would is moved to another place by its crab.
+
+In the reveal, once the crabs have settled, in both views and from 390 pixels wide, no name or flag covers a crab's shell, a delay, or the head of a wrong guess or of an arrow on the picked chain. The leader and the accused always have their flags, which shrink in a crowd. A name with no clear place by its crab is left off. It still shows while the pointer or the focus is on that crab, and may then cover anything but a delay. The Claws tab names the whole chain.
 
 ## The rules
 
