@@ -2,6 +2,7 @@ import ../rules/dance { Rhythm }
 import ./brush { Color, rgb }
 
 pub const unlit = rgb(196, 204, 208)
+pub const gloom = rgb(10, 30, 54)
 
 pub table of_rhythm(rhythm: Rhythm) -> Color {
   :sway       => rgb(70, 175, 255)

@@ -30,7 +30,7 @@ pub fn paint(
   // The body rises with its claws, and leans away from the higher one.
   pen.translate(0, 11.0 - 2.0 * (left + right))
   pen.rotate(0.13 * (left - right))
-  parts.body.stamp(pen)
+  if is_lit { parts.body.stamp(pen) } else { parts.unlit_body.stamp(pen) }
   paint_arm(pen, fur, -1.0, left)
   paint_arm(pen, fur, 1.0, right)
   pen.restore()

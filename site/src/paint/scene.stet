@@ -1,10 +1,12 @@
 // One frame of the colony.
 import browser
+import ../rules/colony { CrabId }
 import ../rules/dance { Dance }
 import ../rules/layout { Layout }
 import ./arrows { Arrow }
 import ./brush { Pen }
 import ./crab
+import ./lamp
 import ./sprites { Sprites }
 import ./water
 
@@ -15,6 +17,8 @@ pub data Frame {
   time: F64,
   arranged: Layout,
   looks: List<Look>,
+  lamps: List<CrabId>,
+  lamp_opacity: F64,
   arrows: List<Arrow>,
   water_opacity: F64,
 }
@@ -23,6 +27,11 @@ pub fn paint(pen: Pen, parts: Sprites, dances: [Dance], frame: Frame) {
   pen.clear_rect(0, 0, layout.width, layout.height)
   pen.global_alpha = frame.water_opacity
   water.paint(pen, frame.time)
+  pen.global_alpha = frame.lamp_opacity
+  for id in frame.lamps {
+    lamp.paint(pen, frame.arranged.places[id], frame.arranged.spacing)
+  }
+
   for id, place in frame.arranged.places {
     look = frame.looks[id]
     pen.global_alpha = if look.is_faded { 0.3 } else { 1.0 }

@@ -32,6 +32,18 @@ fn sprite(left: F64, right: F64, half_height: F64, paint: fn(Pen)) -> Sprite {
   Sprite { image, corner: Point { x: left, y: half_height }, size }
 }
 
+// Shades all that's been painted so far, and leaves its outline as it is.
+fn Sprite.shaded(take self, darkness: F64) -> Sprite {
+  if @image.get_context("2d") is some(pen) {
+    pen.reset_transform()
+    pen.global_composite_operation = :source_atop
+    pen.fill_style = colors.gloom.css(darkness)
+    pen.fill_rect(0, 0, @image.width, @image.height)
+  }
+
+  self
+}
+
 // The parts that take a rhythm's color.
 pub data Fur { halo: Sprite, upper_arm: Sprite, forearm: Sprite }
 
@@ -46,12 +58,21 @@ fn Fur.new(color: Color) -> Fur {
   }
 }
 
-pub data Sprites { body: Sprite, unlit: Fur, by_rhythm: List<Fur> }
+// The claws are shaded less than the body, since in the dark they're all that there is to go by.
+fn unlit_fur() -> Fur {
+  fur = Fur(colors.unlit)
+  Fur { ..fur, upper_arm: fur.upper_arm.shaded(0.5), forearm: fur.forearm.shaded(0.34) }
+}
+
+fn body() -> Sprite { sprite(36.0, 36.0, 28.0, pen => paint_body(pen)) }
+
+pub data Sprites { body: Sprite, unlit_body: Sprite, unlit: Fur, by_rhythm: List<Fur> }
 
 pub fn Sprites.new() -> Sprites {
   Sprites {
-    body: sprite(36.0, 36.0, 28.0, pen => paint_body(pen)),
-    unlit: Fur(colors.unlit),
+    body: body(),
+    unlit_body: body().shaded(0.68),
+    unlit: unlit_fur(),
     by_rhythm: Rhythm.all.map(rhythm => Fur(colors.of_rhythm(rhythm))),
   }
 }

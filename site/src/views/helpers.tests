@@ -101,3 +101,14 @@ pub fn give_up(tab: BrowserTab, accused: Str) {
   tab.click("Reveal")
   tab.click("Reveal anyway")
 }
+
+// The color at a point by a crab, in units that make the crab 100 wide.
+pub fn color_by(tab: BrowserTab, name: Str, across: F64, down: F64) -> TestColor {
+  (x, y) = center_of(tab, name)
+  unit = tab.bounding_box(crab_named(name)).width / 86.0
+  tab.color_at(css(".crabs"), x + across * unit, y + down * unit)
+}
+
+pub fn has_lamp(tab: BrowserTab, name: Str) -> Bool {
+  color_by(tab, name, 0.0, -58.0) == TestColor { r: 255, g: 251, b: 230, a: 255 }
+}

@@ -28,6 +28,9 @@ live frame = Frame {
   time: playback.time,
   arranged: finale.arranged,
   looks: @looks,
+  lamps: game.current.lamps,
+  // The family tree has no room for them.
+  lamp_opacity: 1.0 - finale.walked,
   arrows: @links,
   water_opacity: 1.0 - 0.8 * finale.walked,
 }

@@ -1,4 +1,4 @@
-import test_tabs { BrowserTab, css, open_tab, wait }
+import test_tabs { BrowserTab, TestColor, css, open_tab, wait }
 import ./helpers { center_of, color_between, crab_named, glow_of, next_frames, open_colony, play }
 
 with test_tabs
@@ -60,6 +60,44 @@ test "a lamp lights a crab and its neighbors, and there are only three" {
   tab.click("Put a lamp here (1 left)")
   tab.click(crab_named("Vera"))
   expect tab.is_disabled("Put a lamp here (0 left)")
+}
+
+// From 0 to 255, as the point would look against black.
+fn brightness(color: TestColor) -> Int { (color.r + color.g + color.b) * color.a / 765 }
+
+fn shell_brightness(tab: BrowserTab, name: Str) -> Int {
+  brightness(helpers.color_by(tab, name, 0.0, 1.0))
+}
+
+test "a lamp is drawn by its crab, and the crabs that it lights are plainly the brightest" {
+  set_time_limit(120s)
+  (width, height) = each((390, 844), (1280, 800))
+  tab = open_colony(dive: "gloom")
+  tab.resize(width, height)
+  tab.click(crab_named("Coco"))
+  expect not helpers.has_lamp(tab, "Coco")
+  tab.press("l")
+  next_frames()
+  names = tab.texts(css(".marker"))
+  expect names.filter(name => helpers.has_lamp(tab, name)) == ["Coco"]
+  expect names.filter(name => shell_brightness(tab, name) > 110) == ["Coco", "Rita", "Dot", "Basil"]
+  for name in ["Coco", "Rita", "Dot", "Basil"] { expect shell_brightness(tab, name) > 190 }
+}
+
+test "a dark crab's claws and bubbles stand out, and the accusation ends the dark" {
+  set_time_limit(120s)
+  tab = open_colony(dive: "gloom")
+  tab.resize(1280, 800, pixel_ratio: 2.0)
+  next_frames()
+
+  // At tick 0, Rex has both claws up, and Juno has a new bubble.
+  claw = List.filled_by(12, step => helpers.color_by(tab, "Rex", 20.0 + F64(step), -34.0))
+  bubble = List.filled_by(40, step => helpers.color_by(tab, "Juno", 0.0, -10.0 - F64(step) / 2.0))
+  expect claw.any(color => brightness(color) > 150) and bubble.any(color => brightness(color) > 150)
+  expect shell_brightness(tab, "Rex") < 110
+  helpers.give_up(tab, "Coco")
+  next_frames()
+  expect shell_brightness(tab, "Pip") > 190
 }
 
 test "a broken link opens the first dive" {
