@@ -1,5 +1,5 @@
-// Where the reveal's names and flags go, so that they leave the tree in sight. All sizes are in the
-// layout's units.
+// Where the names and flags go, so that they leave the guesses and the tree in sight. All sizes are
+// in the layout's units.
 import ../rules/colony { CrabId, leader }
 import ../rules/family_tree
 import ../rules/layout { Circle, Layout, Point }
@@ -25,7 +25,7 @@ pub data Request {
 }
 
 pub data Label { center: Point, size: Point }
-pub data Labels { crown: Label, accused: Label, names: Map<CrabId, Label> }
+pub data Labels { crown: Label?, accused: Label, names: Map<CrabId, Label> }
 
 // A name that has no clear place by its crab is left out.
 pub fn place(wanted: Request) -> Labels {
@@ -52,6 +52,39 @@ pub fn place(wanted: Request) -> Labels {
   }
 
   Labels { crown, accused, names }
+}
+
+// During the questions, a label stays in its usual place, unless a guess's head is there.
+pub fn place_among_guesses(wanted: Request) -> Labels {
+  spec heads = arrows.to_keep_in_sight(wanted.arrows, wanted.arranged)
+  claim every _, name in result.names { leaves_in_sight(name, heads) }
+
+  arranged = wanted.arranged
+  flag = over_claws(arranged, wanted.accused, wanted.flag_size)
+  usual = wanted.names.map((crab, size) => over_legs(arranged, crab, size))
+  in_sight = arrows.to_keep_in_sight(wanted.arrows, arranged)
+  staying = (usual + [flag]).filter(label => leaves_in_sight(label, in_sight))
+  var room = Room { in_sight, left_edge: 0.0, taken: staying }
+  accused = room.stay_or_move(arranged, wanted.accused, flag) else flag
+  var names = Map<CrabId, Label>()
+  for crab, size in wanted.names {
+    if room.stay_or_move(arranged, crab, over_legs(arranged, crab, size)) is some(name) {
+      names[crab] = name
+    }
+  }
+
+  Labels { crown: none, accused, names }
+}
+
+fn over_claws(arranged: Layout, crab: CrabId, width: F64) -> Label {
+  above = Point { x: 0.0, y: 0.31 * arranged.spacing + width / 2.0 }
+  Label { center: arranged.places[crab] - above, size: Point { x: width, y: width } }
+}
+
+// This is where markers.css puts a name before the accusation.
+fn over_legs(arranged: Layout, crab: CrabId, size: Point) -> Label {
+  below = Point { x: 0.0, y: 0.29 * arranged.spacing + 0.15 * size.y }
+  Label { center: arranged.places[crab] + below, size }
 }
 
 // Even with no clear place, a flag is shown, at its smallest. No colony is known to need that.
@@ -81,6 +114,21 @@ fn Room.take_first(edit self, choices: [Label]) -> Label? {
   label = try choices.first_where(choice => @is_clear(choice))
   @taken.push(label)
   label
+}
+
+// A label that moves will overlap another if it has to, since the player needs every name.
+fn Room.stay_or_move(edit self, arranged: Layout, crab: CrabId, usual: Label) -> Label? {
+  claim identical(@in_sight, old @in_sight)
+  claim if result is some(label) { leaves_in_sight(label, @in_sight) }
+
+  if leaves_in_sight(usual, @in_sight) { return usual }
+  aside = [-0.25, 0.25, -0.5, 0.5].map(slide => Label {
+    ..usual,
+    center: usual.center + Point { x: slide * usual.size.x, y: 0.0 },
+  })
+
+  choices = aside + around(arranged, crab, usual.size, [Side.above, :below, :right, :left])
+  @take_first(choices) else choices.first_where(choice => leaves_in_sight(choice, @in_sight))
 }
 
 fn Room.is_clear(self, label: Label) -> Bool {

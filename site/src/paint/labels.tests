@@ -1,3 +1,4 @@
+import random
 import ../rules/colony { Colony }
 import ../rules/dive { Dive }
 import ../rules/puzzle { Puzzle }
@@ -28,11 +29,13 @@ fn is_under(point: Point, label: Label, margin: F64) -> Bool {
     and (point.y - label.center.y).abs() < label.size.y / 2.0 + margin
 }
 
+fn crown_of(placed: Labels) -> Label { placed.crown else panic("the leader has no flag") }
+
 // This works out the shells, heads and delays for itself.
 fn expect_tree_in_sight(wanted: Request) {
   (placed, spacing) = (place(wanted), wanted.arranged.spacing)
   shells = wanted.arranged.places.map(place => Point { ..place, y: place.y + 0.09 * spacing })
-  all = [(leader, placed.crown), (wanted.accused, placed.accused)]
+  all = [(leader, crown_of(placed)), (wanted.accused, placed.accused)]
     + placed.names.map((crab, name) => (crab, name))
   for index, (crab, label) in all {
     expect not shells.any(shell => is_under(shell, label, 0.1 * spacing))
@@ -95,8 +98,51 @@ test "no label hides the head of a wrong guess" (seed: u32, asked: u8) {
     along = (to - from) / from.distance_to(to)
     head = to - along * (0.18 * arranged.spacing + 6.0) + Point { x: -along.y, y: along.x } * 11.0
     placed = place(wanted)
-    for label in placed.names.values() + [placed.crown, placed.accused] {
+    for label in placed.names.values() + [crown_of(placed), placed.accused] {
       expect not is_under(head, label, 4.0)
+    }
+  }
+}
+
+test "during the questions, every name and the flag are by their crabs, and off the guesses' heads" (
+  dive: Dive,
+  seed: u32,
+  wider: u8,
+) {
+  shown = Puzzle(dive, seed)
+  (crabs, arranged) = (shown.colony, layout.on_seafloor(shown))
+
+  // The five questions and the accused are all in one huddle, if there's room for them.
+  var rng = random.new(seed)
+  subject = rng.below(crabs.size())
+  var huddle = crabs.neighbors_of(subject)
+  rng.shuffle(edit huddle)
+  guesses = ([subject] + huddle[1..min(huddle.size, 5)]).map(follower => Arrow {
+    model: rng.choice(crabs.neighbors_of(follower)) else panic("a crab has no neighbors"),
+    follower,
+    kind: :guess,
+  })
+
+  for pixels in [374.0, 374.0 + 4.0 * F64(wider)] {
+    size = Point { x: 3.9, y: 1.45 } * max(10_000.0 / pixels, 15.0)
+    names = Map.of(huddle + [subject], crab => (crab, size))
+    placed = place_among_guesses(Request {
+      ..request(crabs, arranged, huddle[0], subject, pixels),
+      arrows: guesses,
+      names,
+    })
+
+    expect placed.names.size == names.size and placed.crown is none
+    for (crab, label) in placed.names.map((crab, name) => (crab, name))
+        + [(huddle[0], placed.accused)] {
+      expect is_under(arranged.shell(crab), label, 0.41 * arranged.spacing)
+      for guess in guesses {
+        (from, to) = (arranged.shell(guess.model), arranged.shell(guess.follower))
+        for back in [0.0, 6.0, 12.0] {
+          head = to.toward(from, (0.18 * arranged.spacing + back) / from.distance_to(to))
+          expect not is_under(head, label, 0.0)
+        }
+      }
     }
   }
 }

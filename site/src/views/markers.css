@@ -63,8 +63,8 @@
 .crown { background: #ffd646 }
 .accused { bottom: 86%; rotate: 180deg; background: #fff3e0 }
 
-/* In the reveal, paint/labels.stet finds a place for each flag, and for the names that fit. */
-.revealed .placed {
+/* From the accusation on, paint/labels.stet finds a place for each flag, and for the names that fit. */
+.marker .placed {
   inset: 50% auto auto 50%;
   translate: calc(var(--x) * 1cqw - 50%) calc(var(--y) * 1cqw - 50%);
 }
@@ -74,7 +74,7 @@
 
 /* The name of a crab that has the pointer or the focus is in front of the other names. Those go
    back, since it would pass the delays if it came forward. */
-.revealed .marker:not(:hover, :focus), .flag.placed { z-index: -1 }
+.revealed .marker:not(:hover, :focus), .revealed .flag.placed { z-index: -1 }
 
 @media (hover: hover) {
   .marker[aria-pressed="false"]:enabled:hover { box-shadow: 0 0 0 1.5px rgb(255 243 224 / 0.45) }

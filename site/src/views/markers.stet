@@ -45,22 +45,34 @@ fn size_of(element: HTMLElement) -> Point {
 
 // The places are chosen for the grown tree and the settled crabs, so that they don't flicker.
 fn place_labels(picture_width: F64, name_sizes: Map<CrabId, Point>) -> Labels? {
-  :revealed(accused) = game.current.phase else return none
+  accused = try game.current.accused()
   if picture_width == 0.0 { return none }
   pixel = layout.width / picture_width
+  foremost: List<CrabId> = if game.is_revealed {
+    [game.subject else leader, leader, accused]
+  } else {
+    [accused]
+  }
+
   var names = Map<CrabId, Point>()
-  for crab in [game.subject else leader, leader, accused] + game.compared {
+  for crab in foremost + game.compared {
     if name_sizes.get(crab) is some(size) { names[crab] = size * pixel }
   }
 
-  labels.place(labels.Request {
+  wanted = labels.Request {
     arranged: finale.settled,
     is_family_tree: finale.is_family_tree,
-    arrows: arrows.of_reveal(game.current, game.compared, 1.0),
+    arrows: if game.is_revealed {
+      arrows.of_reveal(game.current, game.compared, 1.0)
+    } else {
+      arrows.of_guesses(game.current)
+    },
     accused,
     flag_size: max(least_flag_pixels * pixel, 0.22 * finale.settled.spacing),
     names,
-  })
+  }
+
+  if game.is_revealed { labels.place(wanted) } else { labels.place_among_guesses(wanted) }
 }
 
 view Marker(crab: CrabId, place: Point, size: F64, placed: Labels?, on.measure_name: Point) {

@@ -1,4 +1,4 @@
-// Where the browser puts the reveal's names and flags.
+// Where the browser puts the names and flags.
 import random
 import test_tabs { BoundingBox, BrowserTab, css, wait }
 import ../rules/dive { Dive }
@@ -101,6 +101,33 @@ test "no name or flag hides a crab or the picked chain, as the pick, the view an
       tab.click(crab_named(picked))
       next_frames()
       expect covered(tab, shown, picked) == [] and tab.count(css(".flag")) == 2
+    }
+  }
+}
+
+// Otto's name and Fern's flag are both beside this head.
+test "during the questions, no name or flag hides the head of a guess" {
+  set_time_limit(120s)
+  (width, height) = each((390, 844), (1280, 800))
+  tab = helpers.open_colony()
+  tab.resize(width, height)
+  helpers.accuse(tab, "Fern")
+  tab.click(crab_named("Fern"))
+  for question in ["Question 1, answered", "Question 2"] {
+    tab.click(question)
+    next_frames()
+    picture = tab.bounding_box(css(".crabs"))
+    spacing = tab.bounding_box(crab_named("Otto")).width / 0.86
+    [from, to] = ["Fern", "Otto"].map(name => {
+      (x, y) = helpers.center_of(tab, name)
+      Point { x: picture.x + x, y: picture.y + y + 0.09 * spacing }
+    }) else panic("there are two crabs")
+
+    covers = tab.bounding_boxes(css(".named .name, .marker:has(.flag) .name, .flag"))
+    expect tab.texts(css(".named")).has("Otto") and tab.count(css(".flag")) == 1
+    for back in [0.0, 0.006, 0.012] {
+      head = to.toward(from, (0.18 * spacing + back * picture.width) / from.distance_to(to))
+      expect not is_under(head, covers)
     }
   }
 }
