@@ -1,7 +1,8 @@
 // One crab, at one moment of its dance.
 import browser
 import math { tau }
-import ../rules/dance { Dance, wrap }
+import ../rules/dance
+import ../rules/film { Clip }
 import ../rules/layout { Point }
 import ./brush { Pen }
 import ./sprites { Fur, Sprites }
@@ -12,20 +13,20 @@ const bubble_ticks = 7
 pub fn paint(
   pen: Pen,
   parts: Sprites,
-  poses: Dance,
+  clip: Clip,
   time: F64,
   place: Point,
   size: F64,
   is_lit: Bool,
 ) {
-  rhythm = poses[wrap(dance.tick_at(time))].rhythm
-  fur = if is_lit { parts.by_rhythm[Int(rhythm)] } else { parts.unlit }
-  (left, right) = dance.claws_at(poses, time)
+  pose = clip.pose(dance.tick_at(time)) else return
+  (left, right) = clip.claws_at(time) else return
+  fur = if is_lit { parts.by_rhythm[Int(pose.rhythm)] } else { parts.unlit }
   pen.save()
   pen.translate(place.x, place.y)
   pen.scale(size / 100.0, size / 100.0)
   if is_lit { fur.halo.stamp(pen) }
-  paint_bubbles(pen, poses, time)
+  paint_bubbles(pen, clip, time)
 
   // The body rises with its claws, and leans away from the higher one.
   pen.translate(0, 11.0 - 2.0 * (left + right))
@@ -51,10 +52,10 @@ fn paint_arm(pen: Pen, fur: Fur, side: F64, raised: F64) {
 }
 
 // Each hiccup lets out a bubble.
-fn paint_bubbles(pen: Pen, poses: Dance, time: F64) {
+fn paint_bubbles(pen: Pen, clip: Clip, time: F64) {
   now = dance.tick_at(time)
   for tick in now - bubble_ticks + 1..=now {
-    if not poses[wrap(tick)].is_hiccup { continue }
+    if not clip.is_hiccup(tick) { continue }
     age = (time - F64(tick)) / F64(bubble_ticks)
     pen.stroke_style = "rgb(225 245 255 / {1.0 - age * age})"
     pen.line_width = 1

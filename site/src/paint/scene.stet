@@ -1,7 +1,7 @@
 // One frame of the colony.
 import browser
 import ../rules/colony { CrabId }
-import ../rules/dance { Dance }
+import ../rules/film { Clip }
 import ../rules/layout { Layout }
 import ./arrows { Arrow }
 import ./brush { Pen }
@@ -23,7 +23,7 @@ pub data Frame {
   water_opacity: F64,
 }
 
-pub fn paint(pen: Pen, parts: Sprites, dances: [Dance], frame: Frame) {
+pub fn paint(pen: Pen, parts: Sprites, clips: [Clip], frame: Frame) {
   pen.clear_rect(0, 0, layout.width, layout.height)
   pen.global_alpha = frame.water_opacity
   water.paint(pen, frame.time)
@@ -36,7 +36,7 @@ pub fn paint(pen: Pen, parts: Sprites, dances: [Dance], frame: Frame) {
     look = frame.looks[id]
     pen.global_alpha = if look.is_faded { 0.3 } else { 1.0 }
     time = frame.time + look.head_start
-    crab.paint(pen, parts, dances[id], time, place, frame.arranged.spacing, look.is_lit)
+    crab.paint(pen, parts, clips[id], time, place, frame.arranged.spacing, look.is_lit)
   }
 
   pen.global_alpha = 1

@@ -3,7 +3,8 @@
 import browser
 import math { tau }
 import ../rules/colony { CrabId }
-import ../rules/dance { Dance, wrap }
+import ../rules/dance
+import ../rules/film { Clip }
 import ../rules/layout { Point }
 import ../rules/recording
 import ./brush { Pen }
@@ -26,24 +27,22 @@ pub data Chart { rows: List<Row>, shows_hiccups: Bool = false }
 
 pub fn Chart.height(self) -> F64 { F64(@rows.size) * row_height }
 
-pub fn paint(pen: Pen, chart: Chart, dances: [Dance], time: F64) {
+pub fn paint(pen: Pen, chart: Chart, clips: [Clip], time: F64) {
   pen.clear_rect(0, 0, width, chart.height())
   pen.save()
   pen.begin_path()
   pen.rect(left_edge, 0, width - left_edge, chart.height())
   pen.clip()
   if chart.rows.first() is some(top) and top.is_lit {
-    paint_guides(pen, dances[top.crab], time, chart.height())
+    paint_guides(pen, clips[top.crab], time, chart.height())
   }
 
   for row in chart.rows {
     if row.is_lit {
-      (poses, own_time) = (dances[row.crab], time + row.head_start)
-      paint_ribbon(pen, poses, own_time)
-      if chart.shows_hiccups { paint_hiccups(pen, poses, own_time) }
-      if row.delay is some(delay) and row.head_start == 0.0 {
-        paint_delays(pen, poses, time, delay)
-      }
+      (clip, own_time) = (clips[row.crab], time + row.head_start)
+      paint_ribbon(pen, clip, own_time)
+      if chart.shows_hiccups { paint_hiccups(pen, clip, own_time) }
+      if row.delay is some(delay) and row.head_start == 0.0 { paint_delays(pen, clip, time, delay) }
     }
 
     pen.translate(0, row_height)
@@ -58,49 +57,50 @@ fn ticks_in_view(time: F64) -> List<Int> {
   List.filled_by(window_ticks + 1, index => dance.tick_at(time) - window_ticks + index)
 }
 
-fn changes_in_view(poses: Dance, time: F64) -> List<Int> {
-  ticks_in_view(time).filter(tick => dance.is_change(poses, tick))
+fn changes_in_view(clip: Clip, time: F64) -> List<Int> {
+  ticks_in_view(time).filter(tick => clip.is_change(tick))
 }
 
 // A line drops from each of the top crab's changes of rhythm, to compare the others with.
-fn paint_guides(pen: Pen, poses: Dance, time: F64, height: F64) {
+fn paint_guides(pen: Pen, clip: Clip, time: F64, height: F64) {
   pen.stroke_style = "rgb(255 243 224 / 0.45)"
   pen.line_width = 1
-  for tick in changes_in_view(poses, time) {
+  for tick in changes_in_view(clip, time) {
     x = x_of(tick, time)
     brush.line(pen, Point { x, y: 0.0 }, Point { x, y: height })
   }
 }
 
-fn paint_ribbon(pen: Pen, poses: Dance, time: F64) {
-  now = dance.tick_at(time)
-  bounds = [now - window_ticks] + changes_in_view(poses, time) + [now]
-  for i in 1..bounds.size { paint_phrase(pen, poses, time, bounds[i - 1], bounds[i]) }
+fn paint_ribbon(pen: Pen, clip: Clip, time: F64) {
+  first = ticks_in_view(time).first_where(tick => clip.pose(tick) is not none) else return
+  bounds = [first] + changes_in_view(clip, time) + [dance.tick_at(time)]
+  for i in 1..bounds.size { paint_phrase(pen, clip, time, bounds[i - 1], bounds[i]) }
 }
 
-fn paint_phrase(pen: Pen, poses: Dance, time: F64, from: Int, to: Int) {
+fn paint_phrase(pen: Pen, clip: Clip, time: F64, from: Int, to: Int) {
+  opening = clip.pose(from) else return
   pen.begin_path()
   for tick in from..=to {
-    pen.line_to(x_of(tick, time), midline - reach(poses[wrap(tick)].left))
+    if clip.pose(tick) is some(pose) { pen.line_to(x_of(tick, time), midline - reach(pose.left)) }
   }
 
   for tick in reverse from..=to {
-    pen.line_to(x_of(tick, time), midline + reach(poses[wrap(tick)].right))
+    if clip.pose(tick) is some(pose) { pen.line_to(x_of(tick, time), midline + reach(pose.right)) }
   }
 
-  pen.fill_style = colors.of_rhythm(poses[wrap(from)].rhythm).css()
+  pen.fill_style = colors.of_rhythm(opening.rhythm).css()
   pen.fill()
 }
 
 fn reach(height: Int) -> F64 { 1.0 + claw_reach * F64(height) / 100.0 }
 
-fn paint_hiccups(pen: Pen, poses: Dance, time: F64) {
+fn paint_hiccups(pen: Pen, clip: Clip, time: F64) {
   pen.stroke_style = "white"
   pen.line_width = 1.4
 
   // The oldest tick is a whole period before the newest, so a ring there would be counted twice.
   for tick in ticks_in_view(time)[1..] {
-    if not poses[wrap(tick)].is_hiccup { continue }
+    if not clip.is_hiccup(tick) { continue }
     pen.begin_path()
     pen.arc(x_of(tick, time), 8, 2.8, 0, tau)
     pen.stroke()
@@ -108,10 +108,10 @@ fn paint_hiccups(pen: Pen, poses: Dance, time: F64) {
 }
 
 // A bar runs from each of the model's changes of rhythm to the follower's.
-fn paint_delays(pen: Pen, poses: Dance, time: F64, delay: Int) {
+fn paint_delays(pen: Pen, clip: Clip, time: F64, delay: Int) {
   pen.fill_style = "#fff3e0"
   pen.font = "bold 11px system-ui, sans-serif"
-  for tick in changes_in_view(poses, time) {
+  for tick in changes_in_view(clip, time) {
     (from, to) = (x_of(tick - delay, time), x_of(tick, time))
     pen.fill_rect(from, 5.5, to - from, 3.5)
     pen.fill_rect(from, -6, 1, 12)

@@ -74,21 +74,6 @@ pub fn is_change(poses: Dance, tick: Int) -> Bool {
 
 pub fn tick_at(time: F64) -> Int { time.floor().to_int_clamped() }
 
-// How high the left and right claws are, from 0 to 1, at a time that may fall between two ticks.
-pub fn claws_at(poses: Dance, time: F64) -> (F64, F64) {
-  (from, to) = (poses[wrap(tick_at(time))], poses[wrap(tick_at(time) + 1)])
-  share = time - time.floor()
-  (blend(from.left, to.left, share), blend(from.right, to.right, share))
-}
-
-fn blend(from: Int, to: Int, share: F64) -> F64 { (F64(from) + F64(to - from) * share) / 100.0 }
-
-test "claws glide from one tick to the next" {
-  poses: Dance =
-    List.filled_by(600, tick => Pose { left: tick % 2 * 100, right: 50, rhythm: :sway })
-  expect claws_at(poses, 2.25) == (0.25, 0.5) and claws_at(poses, 599.25) == (0.75, 0.5)
-}
-
 expect [wrap(-1), wrap(0), wrap(599), wrap(600)] == [599, 0, 599, 0]
 expect Rhythm.sway.pose(0) == Pose { left: 92, right: 8, rhythm: :sway }
 expect Rhythm.sway.pose(8) == Pose { left: 8, right: 92, rhythm: :sway }

@@ -3,6 +3,7 @@ import router
 import storage
 import ../rules/colony { CrabId, leader }
 import ../rules/dive { Dive }
+import ../rules/film { Film }
 import ../rules/moves
 import ../rules/puzzle { Puzzle }
 import ../rules/round { Round }
@@ -21,6 +22,7 @@ var picked: CrabId? = opening_pick(@current)
 var kept_moves = moves.of(@current)
 
 pub live shown = @current.puzzle
+pub live film = Film.whole
 pub live is_revealed = @current.phase is :revealed(_)
 
 live question = if @current.phase is :linking(_) {

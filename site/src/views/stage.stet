@@ -81,9 +81,9 @@ fn animate(canvas: HTMLCanvasElement, scale: F64) {
   pen = brush.pen_for(canvas, layout.width, layout.height, scale) else return
   parts = Sprites()
   loop {
-    painted = @frame
-    scene.paint(pen, parts, game.shown.dances, painted)
-    await until @frame != painted
+    painted = (@frame, game.film)
+    scene.paint(pen, parts, game.film.clips(game.shown.dances), painted.0)
+    await until (@frame, game.film) != painted
   }
 }
 

@@ -6,14 +6,14 @@ import ../state/game
 import ../state/playback
 
 pub view TraceList(chart: Chart, label: Str) {
-  live wanted = (chart, playback.time)
+  live wanted = (chart, playback.time, game.film)
 
   fn animate(canvas: HTMLCanvasElement) {
     scale = window.device_pixel_ratio.clamp(2.0, 3.0)
     pen = brush.pen_for(canvas, traces.width, chart.height(), scale) else return
     loop {
       painted = @wanted
-      traces.paint(pen, painted.0, game.shown.dances, painted.1)
+      traces.paint(pen, painted.0, game.film.clips(game.shown.dances), painted.1)
       await until @wanted != painted
     }
   }
