@@ -1,11 +1,14 @@
 /* The picture is as large as fits the window's height, beside a panel of a fixed width. */
 .page {
   --panel-width: 25rem;
-  --picture-width: max(30rem, (100dvh - 8.5rem) * 4 / 3);
+  --around-picture: 8.5rem;
+  --picture-width: max(30rem, (100dvh - var(--around-picture)) * 4 / 3);
   max-width: calc(var(--picture-width) + var(--panel-width) + 3rem);
   margin-inline: auto;
   padding: 0 1rem 0.75rem;
 }
+
+.has-air { --around-picture: 11.25rem }
 
 main {
   display: grid;

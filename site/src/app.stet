@@ -3,6 +3,7 @@ import widgets/toasts
 import widgets/tooltips
 import ./state/game
 import ./state/keys
+import ./views/air { Air }
 import ./views/header { Header }
 import ./views/help { Help }
 import ./views/linking { Linking }
@@ -12,10 +13,14 @@ import ./views/transport { Transport }
 import ./views/watching { Watching }
 
 view Page() {
-  <div class="page dark" on.keydown={keys.press(event)}>
+  <div class="page dark" class.has-air={game.outing is :expedition(_, _)} on.keydown={keys.press(event)}>
     <Header/>
     <main>
-      <section class="screen" aria-label="The colony"><Stage/><Transport/></section>
+      <section class="screen" aria-label="The colony">
+        <Stage/>
+        <Transport/>
+        if game.outing is :expedition(trip, _) { <Air trip={trip}/> }
+      </section>
       <section class="panel" aria-label="Your guesses" tabindex="-1">
         match game.current.phase {
           :watching => <Watching/>

@@ -13,6 +13,14 @@ pub fn Film.last_tick(self) -> Tick {
 
 pub fn Film.has(self, tick: Int) -> Bool { self is :whole or 0 <= tick <= @last_tick() }
 
+// Where a step or a scrub to this tick ends up.
+pub fn Film.nearest(self, tick: Int) -> Tick {
+  claim @has(result)
+  claim if 0 <= tick <= @last_tick() { result == tick }
+
+  if self is :up_to(last) { tick.clamp(0, last) } else { wrap(tick) }
+}
+
 // One crab's dance, as far as it's on film.
 pub type Clip { poses: read Dance, film: Film }
 

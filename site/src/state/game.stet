@@ -1,10 +1,11 @@
-// The round that's being played, and what the player is looking at in it.
+// The round or the expedition that's being played, and what the player is looking at in it.
 import router
 import storage
 import ../rules/colony { CrabId, leader }
 import ../rules/dive { Dive }
-import ../rules/film { Film }
+import ../rules/expedition { Expedition }
 import ../rules/moves
+import ../rules/outing { Outing, resume }
 import ../rules/puzzle { Puzzle }
 import ../rules/round { Round }
 import ../rules/score { question_count }
@@ -14,7 +15,8 @@ import ./records
 
 const seed_count = 1_000_000
 
-pub var current = round_in_address()
+pub var outing = outing_in_address()
+pub live current: Round = @outing.round()
 pub var question_index: Size = opening_question(@current)
 var picked: CrabId? = opening_pick(@current)
 
@@ -22,7 +24,7 @@ var picked: CrabId? = opening_pick(@current)
 var kept_moves = moves.of(@current)
 
 pub live shown = @current.puzzle
-pub live film = Film.whole
+pub live film = @outing.film()
 pub live is_revealed = @current.phase is :revealed(_)
 
 live question = if @current.phase is :linking(_) {
@@ -46,10 +48,16 @@ pub live compared: List<CrabId> = match @subject {
 
 pub fn name_of(crab: CrabId) -> Text { @shown.names[crab] }
 
+// An expedition in the address outranks a dive or a colony.
+fn outing_in_address() -> Outing {
+  if number_in_address("expedition") is some(number) { return resume(Expedition(number)) }
+  :ordinary(round_in_address())
+}
+
 // A link can name a dive and a colony, as in ?dive=gloom&colony=7. One with no colony goes back to
 // the latest round, if it can.
 fn round_in_address() -> Round {
-  (named, seed) = (Dive.from_name(router.query("dive") else ""), seed_in_address())
+  (named, seed) = (Dive.from_name(router.query("dive") else ""), number_in_address("colony"))
   if seed is none and kept.latest() is some(latest) and latest.is_under_way() {
     if named is none or named == latest.puzzle.dive { return latest }
   }
@@ -72,7 +80,10 @@ fn opening_pick(played: Round) -> CrabId? {
 
 pub live query = "?dive={@shown.dive.name}&colony={@shown.seed}"
 
-fn seed_in_address() -> u32? { u32.of(try router.query("colony")?.to_int()) }
+// An ordinary round and an expedition's are different places, even in the same colony.
+live place = (@query, @outing.stop())
+
+fn number_in_address(name: Str) -> u32? { u32.of(try router.query(name)?.to_int()) }
 
 // The browser has room for only a small share of the seeds, so this soon finds one.
 fn fresh_seed(level: Dive) -> u32 {
@@ -83,11 +94,9 @@ fn fresh_seed(level: Dive) -> u32 {
 }
 
 pub fn start(level: Dive) {
-  if @current.is_under_way() { kept.leave(@shown) }
-  @current = Round(Puzzle(level, fresh_seed(level)))
+  if @outing.is_under_way() { kept.leave(@shown) }
+  move_on_to(:ordinary(Round(Puzzle(level, fresh_seed(level)))))
   @kept_moves = moves.of(@current)
-  @picked = none
-  playback.start_over()
 
   // This keeps a reload from going back to the colony that a link named.
   router.replace("?dive={level.name}")
@@ -95,44 +104,56 @@ pub fn start(level: Dive) {
 
 // From a round's first move, a reload comes back to it.
 task name_colony {
-  run while @current.is_under_way() or @is_revealed
+  run while @outing is :ordinary(_) and (@current.is_under_way() or @is_revealed)
 
   router.replace("?dive={@shown.dive.name}&colony={@shown.seed}")
 }
 
-fn move_on_to(played: Round) {
-  if played.phase != @current.phase {
-    @question_index = opening_question(played)
-    @picked = opening_pick(played)
+fn move_on_to(next: Outing) {
+  (last_place, last_phase) = (copy @place, copy @current.phase)
+  @outing = next
+  if @place != last_place or @current.phase != last_phase {
+    @question_index = opening_question(@current)
+    @picked = opening_pick(@current)
   }
 
-  @current = played
+  if @place != last_place { playback.start_over() }
 }
 
 live other_tabs = storage.watch(kept.prefix, on.outside_change: catch_up())
 
 // Takes in the moves that another tab has made in this round. A reveal is final, even if unsaved.
 fn catch_up() {
+  if @outing is not :ordinary(_) { return }
   newest = kept.load(@shown) else return
   if moves.of(newest) == @kept_moves or @is_revealed { return }
   @kept_moves = moves.of(newest)
-  move_on_to(newest)
+  move_on_to(:ordinary(newest))
   records.read_again()
 }
 
-// Every move goes through here. A tab that was asleep may not have heard of another's moves, so it
-// catches up first, and drops a move that was meant for a part of the round that's over.
+// Every move but a breath goes through here. A tab that was asleep may not have heard of another's
+// moves, so it catches up first, and drops a move that was meant for a part of the round that's over.
 fn play(move: fn(edit Round)) {
-  meant_for = copy @current.phase
+  meant_for = (copy @place, copy @current.phase)
   catch_up()
-  if @current.phase != meant_for { return }
+  if (@place, @current.phase) != meant_for { return }
 
   var played = copy @current
   move(edit played)
   if moves.of(played) == moves.of(@current) { return }
-  if kept.save(played) { @kept_moves = moves.of(played) }
+  var next = copy @outing
+  next.record(played)
+  if next is :ordinary(_) and kept.save(played) { @kept_moves = moves.of(played) }
   if played.total() is some(total) { records.add(@shown.dive, total) }
-  move_on_to(played)
+  move_on_to(next)
+}
+
+pub fn film_more() {
+  if not @outing.can_breathe() { return }
+  end = @film.last_tick()
+  @outing.breathe()
+  playback.play_from(end)
 }
 
 task guard_round {

@@ -3,7 +3,7 @@ import widgets/shortcuts { Command }
 import ./game
 import ./playback
 
-pub type Shortcut = pause | back | forward | slow | lamp | help
+pub type Shortcut = pause | back | forward | slow | lamp | film | help
 
 pub var shows_help = false
 var listener = shortcuts.Listener()
@@ -14,6 +14,7 @@ pub live commands = [
   Command { id: Shortcut.forward, label: "Forward a tick", keys: "." },
   Command { id: Shortcut.slow, label: "Slow motion", keys: "s" },
   Command { id: Shortcut.lamp, label: "Put a lamp by the picked crab", keys: "l" },
+  Command { id: Shortcut.film, label: "Film a second more, on an expedition", keys: "f" },
   Command { id: Shortcut.help, label: "How to play", keys: "?" },
 ]
 
@@ -27,6 +28,8 @@ pub fn press(event: KeyEvent) {
     :forward => playback.step(1)
     :slow => playback.toggle_slow()
     :lamp => game.place_lamp()
+    // A key that's held down would drain the tank.
+    :film => if not event.repeat { game.film_more() }
     :help => @shows_help = true
   }
 }

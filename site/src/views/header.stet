@@ -49,7 +49,7 @@ fn describe(level: Dive) -> Text {
 
 fn start(level: Dive) {
   detail = "Your guesses so far won't be scored."
-  if not game.current.is_under_way()
+  if not game.outing.is_under_way()
       or await dialog.confirm(
         "Leave this colony?",
         detail: detail,

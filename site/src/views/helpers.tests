@@ -112,3 +112,22 @@ pub fn color_by(tab: BrowserTab, name: Str, across: F64, down: F64) -> TestColor
 pub fn has_lamp(tab: BrowserTab, name: Str) -> Bool {
   color_by(tab, name, 0.0, -58.0) == TestColor { r: 255, g: 251, b: 230, a: 255 }
 }
+
+// Its colonies are those that `open_colony` opens.
+pub fn open_expedition(address: Str = "/?expedition=7", browser: Str = "tab") -> BrowserTab {
+  tab = open_tab(address, browser: browser)
+  tab.set_frame_rate(5)
+  tab
+}
+
+pub fn breathe(tab: BrowserTab, breaths: Int) {
+  for _ in 0..breaths { tab.press("f") }
+}
+
+// Where an expedition has got to, the breaths that are left, and the last tick on the slider.
+pub fn expect_air(tab: BrowserTab, colony: Str, breaths: Int, last_tick: Int, number: Int = 7) {
+  expect tab.texts(css(".where")) == ["Expedition {number}, {colony}"]
+  expect tab.texts(css(".breaths")) == ["{breaths.with_noun("breath", "breaths")} left"]
+  expect tab.count(css(".gauge .spent")) == 30 - breaths
+  expect tab.attribute("Tick", "max") == "{last_tick}"
+}

@@ -1,6 +1,6 @@
 // The controls under the picture, which play the recording.
 import icons { Icon }
-import ../rules/dance { dance_ticks }
+import ../state/game
 import ../state/playback
 
 pub view Transport() {
@@ -44,7 +44,7 @@ pub view Transport() {
       type="range"
       aria-label="Tick"
       min="0"
-      max={dance_ticks - 1}
+      max={game.film.last_tick()}
       value={Int(playback.tick)}
       on.input={playback.go_to(value)}
     />

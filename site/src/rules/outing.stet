@@ -1,0 +1,63 @@
+// What a tab has open, which is an ordinary round or some point of an expedition.
+import ./dive { Dive }
+import ./expedition { Expedition }
+import ./film { Film }
+import ./round { Round }
+
+pub type Stop = colony(Dive) | summary
+
+pub type Outing = ordinary(Round) | expedition(trip: Expedition, stop: Stop)
+
+// An expedition opens at its first unrevealed colony, or else at its summary.
+pub fn resume(take trip: Expedition) -> Outing {
+  stop = if trip.next_dive() is some(level) { Stop.colony(level) } else { Stop.summary }
+  :expedition(trip, stop)
+}
+
+// The summary draws no colony, and goes by the last one.
+fn Stop.dive(self) -> Dive {
+  match self {
+    :colony(level) => level
+    :summary => :abyss
+  }
+}
+
+pub fn Outing.round(self) -> read Round {
+  match self {
+    :ordinary(played) => played
+    :expedition(trip, stop) => trip.leg(stop.dive()).round
+  }
+}
+
+pub fn Outing.stop(self) -> Stop? { if self is :expedition(_, stop) { stop } else { none } }
+
+pub fn Outing.film(self) -> Film {
+  claim (result == :whole) == (self is :ordinary(_) or @round().phase is :revealed(_))
+
+  if self is :expedition(trip, stop) { trip.film(stop.dive()) } else { :whole }
+}
+
+// Whether the player has made a move, and hasn't yet reached the last reveal.
+pub fn Outing.is_under_way(self) -> Bool {
+  match self {
+    :ordinary(played) => played.is_under_way()
+    :expedition(trip, _) => trip.has_begun() and trip.next_dive() is not none
+  }
+}
+
+pub fn Outing.can_breathe(self) -> Bool {
+  self is :expedition(trip, :colony(level)) and trip.can_breathe(level)
+}
+
+pub fn Outing.breathe(edit self) {
+  if edit self is :expedition(trip, :colony(level)) { trip.breathe(level) }
+}
+
+// Takes in a move in the round that's shown.
+pub fn Outing.record(edit self, played: Round) {
+  match edit self {
+    :ordinary(shown) => shown = played
+    :expedition(trip, :colony(_)) => trip.record(played)
+    :expedition(_, _) => {}
+  }
+}
