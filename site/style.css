@@ -34,6 +34,8 @@ h1, h2 {
   background: var(--card);
 }
 
+.panel.alone { grid-column: 1 / -1; width: 100%; max-width: 30rem; margin: min(10vh, 6vw) auto 0 }
+.panel.alone h2 { outline: none }
 .panel > * { flex-shrink: 0 }
 .panel h2 { font-size: 1.5rem }
 .panel p { margin: 0 }

@@ -30,5 +30,5 @@ main {
 
 /* Beside the picture, the panel takes its height from the picture, and scrolls. */
 @media (width >= 56rem) {
-  .panel { contain: size; min-height: min(41rem, 100dvh - 4.75rem); overflow-y: auto }
+  .screen + .panel { contain: size; min-height: min(41rem, 100dvh - 4.75rem); overflow-y: auto }
 }

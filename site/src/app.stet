@@ -9,29 +9,37 @@ import ./views/help { Help }
 import ./views/linking { Linking }
 import ./views/results { Results }
 import ./views/stage { Stage }
+import ./views/summary { Summary }
 import ./views/transport { Transport }
 import ./views/watching { Watching }
 
 view Page() {
   <div class="page dark" class.has-air={game.outing is :expedition(_, _)} on.keydown={keys.press(event)}>
     <Header/>
-    <main>
-      <section class="screen" aria-label="The colony">
-        <Stage/>
-        <Transport/>
-        if game.outing is :expedition(trip, _) { <Air trip={trip}/> }
-      </section>
-      <section class="panel" aria-label="Your guesses" tabindex="-1">
-        match game.current.phase {
-          :watching => <Watching/>
-          :linking(_) => <Linking question={game.current.questions[game.question_index]}/>
-          :revealed(accused) => <Results accused={accused}/>
-        }
-      </section>
-    </main>
+    match game.outing {
+      :expedition(trip, :summary) => <main><Summary trip={trip}/></main>
+      else => <Colony/>
+    }
     if keys.shows_help { <Help/> }
     <dialog.ConfirmDialog/>
     <toasts.ToastList/>
     <tooltips.Tooltips/>
   </div>
+}
+
+view Colony() {
+  <main>
+    <section class="screen" aria-label="The colony">
+      <Stage/>
+      <Transport/>
+      if game.outing is :expedition(trip, _) { <Air trip={trip}/> }
+    </section>
+    <section class="panel" aria-label="Your guesses" tabindex="-1">
+      match game.current.phase {
+        :watching => <Watching/>
+        :linking(_) => <Linking key={game.query} question={game.current.questions[game.question_index]}/>
+        :revealed(accused) => <Results key={game.query} accused={accused}/>
+      }
+    </section>
+  </main>
 }

@@ -61,3 +61,12 @@ pub fn Outing.record(edit self, played: Round) {
     :expedition(_, _) => {}
   }
 }
+
+// From a reveal, this leads to the next colony, and after the last to the summary.
+pub fn Outing.go_on(edit self) {
+  if edit self is :expedition(trip, stop) and stop is :colony(level) and trip.leg(level).is_revealed() {
+    stop = if Dive.all.get(Int(level) + 1) is some(deeper) { :colony(deeper) } else { :summary }
+  }
+}
+
+pub fn Outing.score(self) -> Int? { if self is :expedition(trip, _) { trip.score() } else { none } }

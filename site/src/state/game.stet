@@ -63,7 +63,7 @@ fn round_in_address() -> Round {
   }
 
   level = named else :glow
-  dealt = Puzzle(level, seed else fresh_seed(level))
+  dealt = Puzzle(level, seed else fresh_seed([level]))
   kept.load(dealt) else Round(dealt)
 }
 
@@ -86,20 +86,33 @@ live place = (@query, @outing.stop())
 fn number_in_address(name: Str) -> u32? { u32.of(try router.query(name)?.to_int()) }
 
 // The browser has room for only a small share of the seeds, so this soon finds one.
-fn fresh_seed(level: Dive) -> u32 {
+fn fresh_seed(levels: [Dive]) -> u32 {
   loop {
     seed = u32(Random.below(seed_count))
-    if not kept.has(level, seed) { return seed }
+    if not levels.any(level => kept.has(level, seed)) { return seed }
   }
 }
 
 pub fn start(level: Dive) {
   if @outing.is_under_way() { kept.leave(@shown) }
-  move_on_to(:ordinary(Round(Puzzle(level, fresh_seed(level)))))
+  move_on_to(:ordinary(Round(Puzzle(level, fresh_seed([level])))))
   @kept_moves = moves.of(@current)
 
   // This keeps a reload from going back to the colony that a link named.
   router.replace("?dive={level.name}")
+}
+
+pub fn start_expedition(number: u32) {
+  if @outing.is_under_way() { kept.leave(@shown) }
+  move_on_to(resume(Expedition(number)))
+}
+
+pub fn deal_expedition() { start_expedition(fresh_seed(Dive.all)) }
+
+task name_expedition {
+  restart on @place
+
+  if @outing is :expedition(trip, _) { router.replace("?expedition={trip.number}") }
 }
 
 // From a round's first move, a reload comes back to it.
@@ -146,6 +159,13 @@ fn play(move: fn(edit Round)) {
   next.record(played)
   if next is :ordinary(_) and kept.save(played) { @kept_moves = moves.of(played) }
   if played.total() is some(total) { records.add(@shown.dive, total) }
+  if next.score() is some(points) { records.add_expedition(points) }
+  move_on_to(next)
+}
+
+pub fn go_on() {
+  var next = copy @outing
+  next.go_on()
   move_on_to(next)
 }
 
@@ -159,7 +179,15 @@ pub fn film_more() {
 task guard_round {
   run while @current.is_under_way() and moves.of(@current) != @kept_moves
 
-  await router.ask_before_leaving("Leave this colony? Your guesses so far won't be scored.")
+  (title, detail) = leaving_question()
+  await router.ask_before_leaving("{title} {detail}")
+}
+
+pub fn leaving_question() -> (Text, Text) {
+  match @outing {
+    :ordinary(_) => ("Leave this colony?", "Your guesses so far won't be scored.")
+    :expedition(_, _) => ("Leave this expedition?", "It has no score until its third reveal.")
+  }
 }
 
 pub fn can_point_at(crab: CrabId) -> Bool {

@@ -1,4 +1,5 @@
 import icons { Icon }
+import locale
 import widgets/dialog
 import ../rules/dive { Dive }
 import ../state/game
@@ -6,27 +7,35 @@ import ../state/keys
 import ../state/records
 
 pub view Header() {
+  live dive_shown = if game.outing.stop() is none | some(:colony(_)) {
+    some(game.shown.dive)
+  } else {
+    none
+  }
+
   <header>
     <h1>"Which Crab Started It"</h1>
     <div class="segmented" role="group" aria-label="Dive">
       for level in Dive.all {
         <button
-          aria-pressed={level == game.shown.dive}
+          aria-pressed={level == @dive_shown}
           data-tip={describe(level)}
-          on.click={if level != game.shown.dive { await start(level) }}
+          on.click={if level != @dive_shown and await may_leave() { game.start(level) }}
         >
           {level.title}
-          if records.best(level) is some(best) {
-            <span class="best"><span class="sr-only">", best score "</span>{best}</span>
-          }
+          <Best score={records.best(level)}/>
         </button>
       }
     </div>
+    <button data-tip="Today's three dives, on one tank of air" on.click={await start_todays()}>
+      "Expedition"
+      <Best score={records.best_expedition()}/>
+    </button>
     <button
       class="ghost icon"
       aria-label="New colony"
       data-tip="New colony"
-      on.click={await start(game.shown.dive)}
+      on.click={if await may_leave() { game.start(game.shown.dive) }}
     >
       <Icon name={icons.shuffle}/>
     </button>
@@ -41,21 +50,27 @@ pub view Header() {
   </header>
 }
 
+view Best(score: Int?) {
+  if score is some(best) {
+    <span class="best"><span class="sr-only">", best score "</span>{best}</span>
+  }
+}
+
 fn describe(level: Dive) -> Text {
   light = if level.is_lit() { "all lit" } else { level.lamps.with_noun("lamp", "lamps") }
   best = records.best(level).map(total => " Your best is {total}.") else ""
   "{level.ground().spots.size} crabs, {light}.{best}"
 }
 
-fn start(level: Dive) {
-  detail = "Your guesses so far won't be scored."
-  if not game.outing.is_under_way()
-      or await dialog.confirm(
-        "Leave this colony?",
-        detail: detail,
-        accept: "Leave",
-        decline: "Stay",
-      ) {
-    game.start(level)
-  }
+fn start_todays() {
+  today = locale.local_date(Clock.now()) else panic("the browser doesn't know its own time zone")
+  number = u32(10_000 * today.year + 100 * today.month + today.day)
+  if game.outing is :expedition(trip, _) and trip.number == number { return }
+  if await may_leave() { game.start_expedition(number) }
+}
+
+fn may_leave() -> Bool {
+  if not game.outing.is_under_way() { return true }
+  (question, detail) = game.leaving_question()
+  await dialog.confirm(question, detail: detail, accept: "Leave", decline: "Stay")
 }

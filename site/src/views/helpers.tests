@@ -86,6 +86,10 @@ pub fn color_between(
 // Plays a whole round, as far as the reveal.
 pub fn play(tab: BrowserTab, accused: Str, answers: [Str]) {
   accuse(tab, accused)
+  answer_all(tab, answers)
+}
+
+pub fn answer_all(tab: BrowserTab, answers: [Str]) {
   for index, name in answers {
     if index > 0 { tab.click("Next crab") }
     tab.click(crab_named(name))

@@ -1,14 +1,13 @@
 // The panel for the end of a round.
-import browser
 import icons { Icon }
 import widgets/tabs
-import widgets/toasts
 import ../rules/colony { CrabId, leader }
 import ../rules/dive { Dive }
 import ../rules/score
 import ../state/game
 import ./lineup { Lineup }
 import ./scorecard { Scorecard }
+import ./sharing
 
 table Detail | title: Str {
   claws      | "Claws"
@@ -44,9 +43,13 @@ pub view Results(accused: CrabId) {
     }
   </tabs.Panel>
   <div class="actions">
-    <button class="primary" on.click={game.start(game.shown.dive)}>"Play again"</button>
-    if Dive.all.get(Int(game.shown.dive) + 1) is some(deeper) {
-      <button on.click={game.start(deeper)}><Icon name={icons.arrow_down}/>"Dive deeper"</button>
+    if game.outing is :expedition(_, _) {
+      <button class="primary" on.click={game.go_on()}>"Go on"</button>
+    } else {
+      <button class="primary" on.click={game.start(game.shown.dive)}>"Play again"</button>
+      if Dive.all.get(Int(game.shown.dive) + 1) is some(deeper) {
+        <button on.click={game.start(deeper)}><Icon name={icons.arrow_down}/>"Dive deeper"</button>
+      }
     }
     <button
       class="icon"
@@ -60,12 +63,8 @@ pub view Results(accused: CrabId) {
 }
 
 fn copy_link() {
-  link = "{window.location.origin}{window.location.pathname}{game.query}"
-  if await Clipboard.write(link) {
-    toasts.show("Link copied. A friend will get this very colony.", kind: :success)
-  } else {
-    toasts.show("This browser wouldn't copy the link, which is {link}", duration: 0s)
-  }
+  link = sharing.link_to(game.query)
+  await sharing.copy_text(link, "link", "Link copied. A friend will get this very colony.")
 }
 
 fn accusation_verdict(accused: CrabId) -> Text {

@@ -1,0 +1,39 @@
+import clock { FakeClock }
+import test_tabs { css }
+import ./helpers { breathe, expect_air }
+
+// It's 15:05 on 7 January 2027 in London, and five past midnight in Tokyo.
+with Clock = FakeClock { ms: 1_799_334_300_000 }
+with test_tabs
+
+test "the button opens the expedition of the player's own date" {
+  set_time_limit(120s)
+  (zone, number) = each(("Asia/Tokyo", 20_270_108), ("Europe/London", 20_270_107))
+  tab = test_tabs.open_blank_tab()
+  tab.set_time_zone(zone)
+  tab.visit("/")
+  tab.click("Expedition")
+  expect_air(tab, "Glow", 30, 10, number: number)
+  expect tab.address() == "/?expedition={number}" and tab.is_visible("Play")
+  if zone == "Asia/Tokyo" {
+    helpers.give_up(tab, "Wisp")
+    expect tab.texts(css("h2")) == ["Wisp started it!"]
+  }
+}
+
+test "the page asks before it leaves a round for an expedition, or an expedition for a round" {
+  set_time_limit(120s)
+  tab = helpers.open_colony()
+  helpers.accuse(tab, "Olaf")
+  for button in ["Expedition", "Stay"] { tab.click(button) }
+  expect tab.is_visible("Whom does Fern copy?")
+  for button in ["Expedition", "Leave"] { tab.click(button) }
+  breathe(tab, 1)
+  tab.click("Expedition")
+  tab.click("Abyss")
+  expect tab.is_visible("Leave this expedition?")
+  tab.click("Stay")
+  expect_air(tab, "Glow", 29, 20, number: 20_270_107)
+  for button in ["Abyss", "Leave"] { tab.click(button) }
+  expect tab.address() == "/?dive=abyss" and tab.count(css(".air")) == 0 and tab.is_visible("Pause")
+}
