@@ -22,10 +22,13 @@ pub fn Leg.has_begun(self) -> Bool {
 }
 
 pub type Expedition { pub readonly number: u32, pub readonly legs: [Leg; 3] }
-  claim every index, leg in @legs {
-    Int(leg.round.puzzle.dive) == index and leg.round.puzzle.seed == @number
-  }
+  claim are_numbered(@legs, @number)
   claim keeps_the_rules(@legs)
+
+// The colonies are Glow, Gloom and Abyss, in that order, and all have the expedition's number.
+pub spec fn are_numbered(legs: [Leg; 3], number: u32) -> Bool {
+  every index, leg in legs { Int(leg.round.puzzle.dive) == index and leg.round.puzzle.seed == number }
+}
 
 // There's one tank, and nothing happens in a colony until the one before it has been revealed.
 fn keeps_the_rules(legs: [Leg; 3]) -> Bool {
@@ -44,6 +47,12 @@ pub fn Expedition.new(number: u32) -> Expedition {
 }
 
 fn unplayed(level: Dive, number: u32) -> Leg { Leg { round: Round(Puzzle(level, number)) } }
+
+pub fn Expedition.from_legs(number: u32, take legs: [Leg; 3]) -> Expedition? {
+  proved require are_numbered(legs, number)
+
+  if keeps_the_rules(legs) { Expedition { number, legs } } else { none }
+}
 
 pub fn Expedition.leg(self, level: Dive) -> read Leg { @legs[Int(level)] }
 

@@ -81,7 +81,7 @@ spec fn differ_only_in_answers(a: Round, b: Round) -> Bool {
   identical(a.puzzle, b.puzzle) and a.lamps == b.lamps and a.phase == b.phase
 }
 
-spec fn Moves.are_legal(self, shown: Puzzle) -> Bool {
+pub spec fn Moves.are_legal(self, shown: Puzzle) -> Bool {
   round.are_legal_lamps(shown, @lamps) and match @accused {
     some(accused) => accused < shown.colony.size()
       and are_legal_answers(shown, shown.crabs_to_ask(accused), @answers)

@@ -39,3 +39,10 @@ pub fn bushy_colony(dive: Dive, seed: u32) -> Colony {
 
   crabs
 }
+
+// Expedition 7, as the page saves it. Glow was revealed, for 70, after four breaths. Gloom has had
+// six breaths and a lamp.
+pub const kept_expedition: Text =
+  `{"glow":{"moves":{"lamps":[],"accused":4,"answers":[0,1,5,3,null],"is_revealed":true},`
+    + `"breaths":4},"gloom":{"moves":{"lamps":[3],"answers":[],"is_revealed":false},"breaths":6},`
+    + `"abyss":{"moves":{"lamps":[],"answers":[],"is_revealed":false},"breaths":0}}`
