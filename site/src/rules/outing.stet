@@ -14,6 +14,11 @@ pub fn resume(take trip: Expedition) -> Outing {
   :expedition(trip, stop)
 }
 
+// A way in by one of its colonies leads to that colony's reveal, if it has had one.
+pub fn resume_at(take trip: Expedition, level: Dive) -> Outing {
+  if trip.leg(level).is_revealed() { :expedition(trip, :colony(level)) } else { resume(trip) }
+}
+
 // The summary draws no colony, and goes by the last one.
 fn Stop.dive(self) -> Dive {
   match self {
@@ -35,6 +40,13 @@ pub fn Outing.film(self) -> Film {
   claim (result == :whole) == (self is :ordinary(_) or @round().phase is :revealed(_))
 
   if self is :expedition(trip, stop) { trip.film(stop.dive()) } else { :whole }
+}
+
+pub fn Outing.is_over(self) -> Bool {
+  match self {
+    :ordinary(played) => played.phase is :revealed(_)
+    :expedition(trip, _) => trip.next_dive() is none
+  }
 }
 
 // Whether the player has made a move, and hasn't yet reached the last reveal.

@@ -3,25 +3,22 @@ import router
 import storage
 import ../rules/colony { CrabId, leader }
 import ../rules/dive { Dive }
-import ../rules/expedition { Expedition }
 import ../rules/moves
-import ../rules/outing { Outing, resume }
-import ../rules/puzzle { Puzzle }
+import ../rules/outing { Outing }
 import ../rules/round { Round }
 import ../rules/score { question_count }
 import ./kept
+import ./opening
 import ./playback
 import ./records
 
-const seed_count = 1_000_000
-
-pub var outing = outing_in_address()
+pub var outing = opening.in_address()
 pub live current: Round = @outing.round()
 pub var question_index: Size = opening_question(@current)
 var picked: CrabId? = opening_pick(@current)
 
-// The round's moves when this tab last loaded or saved it. Any since then couldn't be saved.
-var kept_moves = moves.of(@current)
+// The moves when this tab last loaded or saved them. Any since then couldn't be saved.
+var kept_moves = kept.text_of(@outing)
 
 pub live shown = @current.puzzle
 pub live film = @outing.film()
@@ -48,25 +45,6 @@ pub live compared: List<CrabId> = match @subject {
 
 pub fn name_of(crab: CrabId) -> Text { @shown.names[crab] }
 
-// An expedition in the address outranks a dive or a colony.
-fn outing_in_address() -> Outing {
-  if number_in_address("expedition") is some(number) { return resume(Expedition(number)) }
-  :ordinary(round_in_address())
-}
-
-// A link can name a dive and a colony, as in ?dive=gloom&colony=7. One with no colony goes back to
-// the latest round, if it can.
-fn round_in_address() -> Round {
-  (named, seed) = (Dive.from_name(router.query("dive") else ""), number_in_address("colony"))
-  if seed is none and kept.latest() is some(latest) and latest.is_under_way() {
-    if named is none or named == latest.puzzle.dive { return latest }
-  }
-
-  level = named else :glow
-  dealt = Puzzle(level, seed else fresh_seed([level]))
-  kept.load(dealt) else Round(dealt)
-}
-
 fn opening_question(played: Round) -> Size {
   played.questions.find_where(asked => asked.answer is none) else (question_count - 1)
 }
@@ -83,31 +61,21 @@ pub live query = "?dive={@shown.dive.name}&colony={@shown.seed}"
 // An ordinary round and an expedition's are different places, even in the same colony.
 live place = (@query, @outing.stop())
 
-fn number_in_address(name: Str) -> u32? { u32.of(try router.query(name)?.to_int()) }
-
-// The browser has room for only a small share of the seeds, so this soon finds one.
-fn fresh_seed(levels: [Dive]) -> u32 {
-  loop {
-    seed = u32(Random.below(seed_count))
-    if not levels.any(level => kept.has(level, seed)) { return seed }
-  }
-}
-
 pub fn start(level: Dive) {
-  if @outing.is_under_way() { kept.leave(@shown) }
-  move_on_to(:ordinary(Round(Puzzle(level, fresh_seed([level])))))
-  @kept_moves = moves.of(@current)
+  leave_for(opening.of_colony(level, opening.fresh_seed([level])))
 
   // This keeps a reload from going back to the colony that a link named.
   router.replace("?dive={level.name}")
 }
 
-pub fn start_expedition(number: u32) {
-  if @outing.is_under_way() { kept.leave(@shown) }
-  move_on_to(resume(Expedition(number)))
-}
+pub fn start_expedition(number: u32) { leave_for(opening.of_expedition(number)) }
+pub fn deal_expedition() { start_expedition(opening.fresh_seed(Dive.all)) }
 
-pub fn deal_expedition() { start_expedition(fresh_seed(Dive.all)) }
+fn leave_for(next: Outing) {
+  if @outing.is_under_way() { kept.leave(@outing) }
+  @kept_moves = kept.text_of(next)
+  move_on_to(next)
+}
 
 task name_expedition {
   restart on @place
@@ -130,19 +98,26 @@ fn move_on_to(next: Outing) {
     @picked = opening_pick(@current)
   }
 
-  if @place != last_place { playback.start_over() }
+  // A breath that couldn't be saved may have given way, and taken its ticks with it.
+  if @place != last_place or not @film.has(playback.tick) { playback.start_over() }
 }
 
-live other_tabs = storage.watch(kept.prefix, on.outside_change: catch_up())
+live other_rounds = storage.watch(kept.round_prefix, on.outside_change: catch_up())
+live other_expeditions = storage.watch(kept.expedition_prefix, on.outside_change: catch_up())
 
-// Takes in the moves that another tab has made in this round. A reveal is final, even if unsaved.
+// Takes in the moves that another tab has made. A last reveal is final, even if unsaved. An earlier
+// one isn't, or this tab's next move would be saved over the other's breaths.
 fn catch_up() {
-  if @outing is not :ordinary(_) { return }
-  newest = kept.load(@shown) else return
-  if moves.of(newest) == @kept_moves or @is_revealed { return }
-  @kept_moves = moves.of(newest)
-  move_on_to(:ordinary(newest))
+  newest = opening.newest(@outing) else return
+  if kept.text_of(newest) == @kept_moves or @outing.is_over() { return }
+  @kept_moves = kept.text_of(newest)
+  move_on_to(newest)
   records.read_again()
+}
+
+fn keep(next: Outing) {
+  if kept.save(next) { @kept_moves = kept.text_of(next) }
+  move_on_to(next)
 }
 
 // Every move but a breath goes through here. A tab that was asleep may not have heard of another's
@@ -157,27 +132,25 @@ fn play(move: fn(edit Round)) {
   if moves.of(played) == moves.of(@current) { return }
   var next = copy @outing
   next.record(played)
-  if next is :ordinary(_) and kept.save(played) { @kept_moves = moves.of(played) }
+  keep(next)
   if played.total() is some(total) { records.add(@shown.dive, total) }
   if next.score() is some(points) { records.add_expedition(points) }
-  move_on_to(next)
-}
-
-pub fn go_on() {
-  var next = copy @outing
-  next.go_on()
-  move_on_to(next)
 }
 
 pub fn film_more() {
-  if not @outing.can_breathe() { return }
+  meant_for = copy @place
+  catch_up()
+  if @place != meant_for or not @outing.can_breathe() { return }
+
   end = @film.last_tick()
-  @outing.breathe()
+  var next = copy @outing
+  next.breathe()
+  keep(next)
   playback.play_from(end)
 }
 
 task guard_round {
-  run while @current.is_under_way() and moves.of(@current) != @kept_moves
+  run while @outing.is_under_way() and kept.text_of(@outing) != @kept_moves
 
   (title, detail) = leaving_question()
   await router.ask_before_leaving("{title} {detail}")
@@ -216,3 +189,9 @@ pub fn show_question(index: Size) {
 }
 
 pub fn finish() { play((edit it) => it.finish()) }
+
+pub fn go_on() {
+  var next = copy @outing
+  next.go_on()
+  move_on_to(next)
+}

@@ -1,21 +1,39 @@
-// The rounds that the browser keeps. Each has a key of its own, so that neither a damaged round nor
-// a tab on another colony can harm the rest.
+// The rounds and expeditions that the browser keeps. Each has a key of its own, so that neither a
+// damaged one nor a tab on another can harm the rest.
 import json
 import ../rules/dive { Dive }
+import ../rules/expedition { Expedition }
+import ../rules/logbook { Logbook }
 import ../rules/moves { Moves }
+import ../rules/outing { Outing }
 import ../rules/puzzle { Puzzle }
 import ../rules/round { Round }
 
-pub const prefix = "round/"
+pub const round_prefix = "round/"
+pub const expedition_prefix = "expedition/"
 
-// Under this is the key of the round that had the latest move.
+// Under this is the key of the round or expedition that had the latest move.
 const latest_key = "latest"
 
-fn key_for(level: Dive, seed: u32) -> Text { "{prefix}{level.name}/{seed}" }
-fn key_of(shown: Puzzle) -> Text { key_for(shown.dive, shown.seed) }
+fn key_for(level: Dive, seed: u32) -> Text { "{round_prefix}{level.name}/{seed}" }
+fn expedition_key(number: u32) -> Text { "{expedition_prefix}{number}" }
+
+fn key_of(opened: Outing) -> Text {
+  match opened {
+    :ordinary(played) => key_for(played.puzzle.dive, played.puzzle.seed)
+    :expedition(trip, _) => expedition_key(trip.number)
+  }
+}
+
+pub fn text_of(opened: Outing) -> Text {
+  match opened {
+    :ordinary(played) => json.encode(moves.of(played))
+    :expedition(trip, _) => json.encode(logbook.of(trip))
+  }
+}
 
 fn puzzle_at(key: Str) -> Puzzle? {
-  (level, seed) = (try key.strip_prefix(prefix)).cut('/')
+  (level, seed) = (try key.strip_prefix(round_prefix)).cut('/')
   Puzzle(try Dive.from_name(level), try u32.of(try seed?.to_int()))
 }
 
@@ -23,23 +41,33 @@ pub fn has(level: Dive, seed: u32) -> Bool { Storage.get(:local, key_for(level, 
 
 // A round that's damaged, or that breaks a rule, counts as none.
 pub fn load(shown: Puzzle) -> Round? {
-  text = try Storage.get(:local, key_of(shown))
+  text = try Storage.get(:local, key_for(shown.dive, shown.seed))
   (try json.try_decode<Moves>(text)).replay(shown)
 }
 
-// Gives false if the browser wouldn't keep it.
-pub fn save(played: Round) -> Bool {
-  key = key_of(played.puzzle)
-  if not Storage.set(:local, key, json.encode(moves.of(played))) { return false }
+// So does an expedition. `trip` is only for its number and its colonies.
+pub fn load_expedition(trip: Expedition) -> Expedition? {
+  text = try Storage.get(:local, expedition_key(trip.number))
+  (try json.try_decode<Logbook>(text)).replay(trip)
+}
 
-  // If there's no room for this, the round still opens by its link.
+// Gives false if the browser wouldn't keep it.
+pub fn save(opened: Outing) -> Bool {
+  key = key_of(opened)
+  if not Storage.set(:local, key, text_of(opened)) { return false }
+
+  // If there's no room for this, it still opens by its link.
   _ = Storage.set(:local, latest_key, key)
   true
 }
 
-pub fn latest() -> Round? { load(try puzzle_at(try Storage.get(:local, latest_key))) }
+pub fn latest() -> Outing? {
+  key = try Storage.get(:local, latest_key)
+  number = key.strip_prefix(expedition_prefix) else return :ordinary(try load(try puzzle_at(key)))
+  outing.resume(try load_expedition(Expedition(try u32.of(try number.to_int()))))
+}
 
-// A round that's been left is no longer the latest, but it stays kept.
-pub fn leave(shown: Puzzle) {
-  if Storage.get(:local, latest_key) == key_of(shown) { _ = Storage.set(:local, latest_key, none) }
+// What's been left is no longer the latest, but it stays kept.
+pub fn leave(opened: Outing) {
+  if Storage.get(:local, latest_key) == key_of(opened) { _ = Storage.set(:local, latest_key, none) }
 }

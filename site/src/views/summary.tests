@@ -46,6 +46,10 @@ test "the score is the three totals and 2 for each breath left, and can be copie
   expect copied.starts_with("I scored 286 on Expedition 7 of Which Crab Started It. http")
   expect copied.ends_with("/?expedition=7")
   expect not Puzzle(:abyss, 7).names.any(name => copied.contains(name))
+  tab.reload()
+  expect_286(tab)
+  tab.visit("/")
+  expect tab.is_visible("Who started it?") and tab.count(css(".air")) == 0
 }
 
 test "an expedition can be finished with no air, and another begins with a full tank" {

@@ -1,0 +1,54 @@
+// Which round or expedition to open, given what the browser has kept.
+import router
+import ../rules/dive { Dive }
+import ../rules/expedition { Expedition }
+import ../rules/outing { Outing }
+import ../rules/puzzle { Puzzle }
+import ../rules/round { Round }
+import ./kept
+
+const seed_count = 1_000_000
+
+// A link can name an expedition, or else a dive and a colony, as in ?dive=gloom&colony=7. One with
+// no number goes back to where the latest move was made, if it can.
+pub fn in_address() -> Outing {
+  if number_in_address("expedition") is some(number) { return of_expedition(number) }
+  (named, seed) = (Dive.from_name(router.query("dive") else ""), number_in_address("colony"))
+  if seed is none and kept.latest() is some(latest) and latest.is_under_way() {
+    if named is none or (latest is :ordinary(played) and named == played.puzzle.dive) {
+      return latest
+    }
+  }
+
+  level = named else :glow
+  of_colony(level, seed else fresh_seed([level]))
+}
+
+fn number_in_address(name: Str) -> u32? { u32.of(try router.query(name)?.to_int()) }
+
+// The browser has room for only a small share of the seeds, so this soon finds one.
+pub fn fresh_seed(levels: [Dive]) -> u32 {
+  loop {
+    seed = u32(Random.below(seed_count))
+    if not levels.any(level => kept.has(level, seed)) { return seed }
+  }
+}
+
+pub fn of_colony(level: Dive, seed: u32) -> Outing {
+  unplayed = Outing.ordinary(Round(Puzzle(level, seed)))
+  newest(unplayed) else unplayed
+}
+
+pub fn of_expedition(number: u32) -> Outing {
+  unplayed = Expedition(number)
+  outing.resume(kept.load_expedition(unplayed) else unplayed)
+}
+
+// What a tab that has this open should show, if the browser has kept anything that bears on it.
+pub fn newest(opened: Outing) -> Outing? {
+  shown = opened.round().puzzle
+  match opened {
+    :ordinary(_) => :ordinary(try kept.load(shown))
+    :expedition(trip, _) => outing.resume_at(try kept.load_expedition(trip), shown.dive)
+  }
+}

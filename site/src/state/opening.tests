@@ -1,0 +1,132 @@
+// What becomes of an expedition at a reload, in a second tab, and on a later visit.
+import test_tabs { BrowserTab, css, wait }
+import ../rules/samples { kept_expedition }
+import ../views/helpers { breathe, crab_named, expect_air, give_up, open_expedition, play }
+
+with test_tabs
+
+fn is_ordinary(tab: BrowserTab) -> Bool {
+  tab.is_visible("Who started it?") and tab.count(css(".air")) == 0
+}
+
+test "an expedition is kept from its first breath, and a reload gives none back" {
+  set_time_limit(120s)
+  tab = open_expedition()
+  for target in [crab_named("Olaf"), "Play"] { tab.click(target) }
+  expect tab.stored_keys(:local) == []
+  breathe(tab, 1)
+  tab.reload()
+  expect_air(tab, "Glow", 29, 20)
+  expect tab.is_visible("Play") and tab.value("Tick") == "0" and tab.browser_messages() == []
+}
+
+test "it reopens at its first unrevealed colony, with that colony's lamps and film" {
+  set_time_limit(120s)
+  tab = test_tabs.open_blank_tab()
+  tab.store(:local, "expedition/7", kept_expedition)
+  tab.visit("/?expedition=7")
+  expect_air(tab, "Gloom", 20, 70)
+  tab.click(crab_named("Coco"))
+  expect tab.is_visible("Put a lamp here (2 left)")
+  give_up(tab, "Nori")
+  tab.reload()
+  expect_air(tab, "Abyss", 20, 10)
+}
+
+test "an address that names nothing returns to it, until it's left or another move is made" {
+  set_time_limit(120s)
+  breathe(open_expedition(), 1)
+  tab = open_expedition("/")
+  expect_air(tab, "Glow", 29, 20)
+  expect tab.address() == "/?expedition=7" and is_ordinary(open_expedition("/?dive=glow"))
+  for button in ["New colony", "Leave"] { tab.click(button) }
+  tab.visit("/")
+  expect is_ordinary(tab)
+  tab.visit("/?expedition=7")
+  breathe(tab, 1)
+  tab.visit("/")
+  expect_air(tab, "Glow", 28, 30)
+  tab.visit("/?dive=glow&colony=8")
+  helpers.accuse(tab, "Suki")
+  tab.visit("/")
+  expect tab.address() == "/?dive=glow&colony=8"
+}
+
+test "a tab at a reveal stays there while another goes on, and its air follows" {
+  set_time_limit(120s)
+  (first, second) = (open_expedition(), open_expedition())
+  give_up(first, "Dune")
+  first.click("Go on")
+  breathe(first, 2)
+  expect_air(second, "Glow", 28, 599)
+  second.click("Go on")
+  expect_air(second, "Gloom", 28, 30)
+}
+
+test "a tab that slept through another's breaths can't give them back, or spend one too late" {
+  set_time_limit(120s)
+  tab = open_expedition()
+  tab.store(:local, "expedition/7", kept_expedition, is_heard: false)
+  if each(false, true) { breathe(tab, 1) } else { helpers.accuse(tab, "Lint") }
+  expect_air(tab, "Glow", 20, 599)
+  expect tab.stored(:local, "expedition/7") == kept_expedition
+  tab.click("Go on")
+  tab.store(:local, "expedition/7", kept_expedition.replace(":6", ":9"), is_heard: false)
+  breathe(tab, 1)
+  expect_air(tab, "Gloom", 16, 110)
+}
+
+test "moves that couldn't be saved give way to another tab's breath, even after a reveal" {
+  set_time_limit(120s)
+  (unsaved, other) = (open_expedition(), open_expedition())
+  unsaved.set_storage_full(true)
+  breathe(unsaved, 5)
+  wait(2s)
+  if each(false, true) {
+    give_up(unsaved, "Dune")
+    unsaved.click("Go on")
+  }
+
+  unsaved.set_storage_full(false)
+  breathe(other, 2)
+  expect_air(unsaved, "Glow", 28, 30)
+  expect unsaved.texts(css(".clock")) == ["tick 0"]
+}
+
+test "one that has spent 31 breaths opens unplayed, and harms nothing else" {
+  set_time_limit(120s)
+  tab = test_tabs.open_blank_tab()
+  round = `{"lamps":[],"accused":1,"answers":[null,null,null,null,null],"is_revealed":true}`
+  tab.store(:local, "round/glow/8", round)
+  tab.store(:local, "records", `{"best":{"glow":80}}`)
+  tab.store(:local, "expedition/7", each(kept_expedition.replace(":6", ":27"), "\{"))
+  tab.visit("/?expedition=7")
+  expect_air(tab, "Glow", 30, 10)
+  breathe(tab, 1)
+  tab.reload()
+  expect_air(tab, "Glow", 29, 20)
+  expect tab.stored(:local, "round/glow/8") == round
+  tab.visit("/?dive=glow&colony=8")
+  expect tab.texts(css(".total")) == ["30 of 100"]
+    and tab.texts(css(".best")) == [", best score 80"]
+}
+
+test "with storage full, it's played out, and the browser asks before it's lost" {
+  set_time_limit(240s)
+  tab = open_expedition()
+  tab.set_storage_full(true)
+  breathe(tab, 1)
+  reveals = each(0, 1, 3)
+  if reveals > 0 { play(tab, "Lint", ["Lint", "Fern", "Rita", "Kiwa", "Echo"]) }
+  if reveals > 1 {
+    tab.click("Go on")
+    play(tab, "Nori", ["Nori", "Fig", "Moss", "Kit", "Opal"])
+    tab.click("Go on")
+    play(tab, "Dot", ["Gus", "Fig", "Fuzz", "Alvin", "Zed"])
+    tab.click("Go on")
+    expect tab.texts(css(".score")) == ["328 points"]
+  }
+
+  tab.reload()
+  expect tab.browser_messages().has("Leave site?") == (reveals < 3)
+}
