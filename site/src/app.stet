@@ -4,6 +4,7 @@ import widgets/tooltips
 import ./state/game
 import ./state/keys
 import ./views/air { Air }
+import ./views/barred { Barred }
 import ./views/header { Header }
 import ./views/help { Help }
 import ./views/linking { Linking }
@@ -18,6 +19,7 @@ view Page() {
     <Header/>
     match game.outing {
       :expedition(trip, :summary) => <main><Summary trip={trip}/></main>
+      :expedition(trip, :barred(level)) => <main><Barred number={trip.number} played={level}/></main>
       else => <Colony/>
     }
     if keys.shows_help { <Help/> }

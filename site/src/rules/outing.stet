@@ -4,7 +4,8 @@ import ./expedition { Expedition }
 import ./film { Film }
 import ./round { Round }
 
-pub type Stop = colony(Dive) | summary
+// An expedition is barred by a colony that has been played as an ordinary round.
+pub type Stop = colony(Dive) | summary | barred(Dive)
 
 pub type Outing = ordinary(Round) | expedition(trip: Expedition, stop: Stop)
 
@@ -19,10 +20,10 @@ pub fn resume_at(take trip: Expedition, level: Dive) -> Outing {
   if trip.leg(level).is_revealed() { :expedition(trip, :colony(level)) } else { resume(trip) }
 }
 
-// The summary draws no colony, and goes by the last one.
+// Only the first kind of stop draws its colony.
 fn Stop.dive(self) -> Dive {
   match self {
-    :colony(level) => level
+    :colony(level) | :barred(level) => level
     :summary => :abyss
   }
 }
@@ -42,10 +43,12 @@ pub fn Outing.film(self) -> Film {
   if self is :expedition(trip, stop) { trip.film(stop.dive()) } else { :whole }
 }
 
-pub fn Outing.is_over(self) -> Bool {
+// Whether a tab drops what it has for what the browser has kept. A last reveal is final, even if
+// it's unsaved. An earlier one isn't, or the tab's next move would be saved over another's breaths.
+pub fn Outing.gives_way_to(self, kept: Outing, has_new_moves: Bool) -> Bool {
   match self {
-    :ordinary(played) => played.phase is :revealed(_)
-    :expedition(trip, _) => trip.next_dive() is none
+    :ordinary(played) => kept is :expedition(_, _) or (has_new_moves and played.total() is none)
+    :expedition(trip, _) => trip.score() is none and (has_new_moves or kept is :expedition(_, :barred(_)))
   }
 }
 

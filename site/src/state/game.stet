@@ -105,11 +105,10 @@ fn move_on_to(next: Outing) {
 live other_rounds = storage.watch(kept.round_prefix, on.outside_change: catch_up())
 live other_expeditions = storage.watch(kept.expedition_prefix, on.outside_change: catch_up())
 
-// Takes in the moves that another tab has made. A last reveal is final, even if unsaved. An earlier
-// one isn't, or this tab's next move would be saved over the other's breaths.
+// Takes in the moves that another tab has made.
 fn catch_up() {
   newest = opening.newest(@outing) else return
-  if kept.text_of(newest) == @kept_moves or @outing.is_over() { return }
+  if not @outing.gives_way_to(newest, kept.text_of(newest) != @kept_moves) { return }
   @kept_moves = kept.text_of(newest)
   move_on_to(newest)
   records.read_again()

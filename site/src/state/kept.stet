@@ -37,7 +37,12 @@ fn puzzle_at(key: Str) -> Puzzle? {
   Puzzle(try Dive.from_name(level), try u32.of(try seed?.to_int()))
 }
 
-pub fn has(level: Dive, seed: u32) -> Bool { Storage.get(:local, key_for(level, seed)) is not none }
+// Whether anything is kept of this colony, as a round or in an expedition.
+pub fn has(level: Dive, seed: u32) -> Bool {
+  Storage.get(:local, key_for(level, seed)) is not none or has_expedition(seed)
+}
+
+pub fn has_expedition(number: u32) -> Bool { Storage.get(:local, expedition_key(number)) is not none }
 
 // A round that's damaged, or that breaks a rule, counts as none.
 pub fn load(shown: Puzzle) -> Round? {
@@ -45,10 +50,11 @@ pub fn load(shown: Puzzle) -> Round? {
   (try json.try_decode<Moves>(text)).replay(shown)
 }
 
-// So does an expedition. `trip` is only for its number and its colonies.
+// So does an expedition, or one with no moves. `trip` is only for its number and its colonies.
 pub fn load_expedition(trip: Expedition) -> Expedition? {
   text = try Storage.get(:local, expedition_key(trip.number))
-  (try json.try_decode<Logbook>(text)).replay(trip)
+  reopened = try (try json.try_decode<Logbook>(text)).replay(trip)
+  if reopened.has_begun() { reopened } else { none }
 }
 
 // Gives false if the browser wouldn't keep it.

@@ -16,7 +16,7 @@ pub fn in_address() -> Outing {
   (named, seed) = (Dive.from_name(router.query("dive") else ""), number_in_address("colony"))
   if seed is none and kept.latest() is some(latest) and latest.is_under_way() {
     if named is none or (latest is :ordinary(played) and named == played.puzzle.dive) {
-      return latest
+      return newest(latest) else latest
     }
   }
 
@@ -41,14 +41,32 @@ pub fn of_colony(level: Dive, seed: u32) -> Outing {
 
 pub fn of_expedition(number: u32) -> Outing {
   unplayed = Expedition(number)
-  outing.resume(kept.load_expedition(unplayed) else unplayed)
+  if kept.load_expedition(unplayed) is some(trip) { return outing.resume(trip) }
+  barred(unplayed) else outing.resume(unplayed)
 }
 
-// What a tab that has this open should show, if the browser has kept anything that bears on it.
+// What a tab that has this open should show, if the browser has kept anything that bears on it. A
+// colony is scored once, so it belongs to whichever began first, its round or its expedition.
 pub fn newest(opened: Outing) -> Outing? {
   shown = opened.round().puzzle
   match opened {
-    :ordinary(_) => :ordinary(try kept.load(shown))
-    :expedition(trip, _) => outing.resume_at(try kept.load_expedition(trip), shown.dive)
+    :ordinary(_) => {
+      if kept.has_expedition(shown.seed)
+          and kept.load_expedition(Expedition(shown.seed)) is some(trip) {
+        return outing.resume_at(trip, shown.dive)
+      }
+
+      :ordinary(try kept.load(shown))
+    }
+    :expedition(trip, _) => {
+      if kept.load_expedition(trip) is some(begun) { return outing.resume_at(begun, shown.dive) }
+      barred(trip)
+    }
   }
+}
+
+// Any moves that `trip` has couldn't be saved, and are dropped.
+fn barred(trip: Expedition) -> Outing? {
+  level = try Dive.all.first_where(it => kept.load(trip.leg(it).round.puzzle) is not none)
+  :expedition(Expedition(trip.number), :barred(level))
 }

@@ -130,3 +130,109 @@ test "with storage full, it's played out, and the browser asks before it's lost"
   tab.reload()
   expect tab.browser_messages().has("Leave site?") == (reveals < 3)
 }
+
+test "tabs on the expedition and on its colonies share one tank, and its links lead into it" {
+  set_time_limit(240s)
+  tabs = [open_expedition(), open_expedition(), helpers.open_colony(dive: "abyss", tick: 300)]
+  breathe(tabs[0], 3)
+  breathe(tabs[1], 2)
+  for tab in tabs {
+    expect_air(tab, "Glow", 25, 60)
+    expect tab.address() == "/?expedition=7" and tab.count(css(".marker")) == 24
+  }
+
+  give_up(tabs[0], "Dune")
+  for tab in tabs { breathe(tab, 1) }
+  for tab in tabs {
+    expect_air(tab, "Glow", 25, 599)
+    tab.close()
+  }
+
+  later = open_expedition("/")
+  expect_air(later, "Gloom", 25, 10)
+  later.visit("/?dive=abyss&colony=7")
+  expect_air(later, "Gloom", 25, 10)
+  later.visit("/?dive=glow&colony=7")
+  expect later.texts(css(".total")) == ["2 of 100"]
+  later.click("Go on")
+  expect_air(later, "Gloom", 25, 10)
+}
+
+fn expect_barred_by_gloom(tab: BrowserTab) {
+  expect tab.texts(css("h2")) == ["Gloom 7 has been played"] and tab.count(css("canvas")) == 0
+  breathe(tab, 1)
+  expect tab.stored(:local, "expedition/7") is none
+}
+
+test "an ordinary round in one of its colonies bars it, and stays as it was" {
+  set_time_limit(120s)
+  (waiting, ordinary) = (open_expedition(), helpers.open_colony(dive: "gloom"))
+  ordinary.click(crab_named("Coco"))
+  ordinary.press("l")
+  expect_barred_by_gloom(waiting)
+  waiting.reload()
+  expect_barred_by_gloom(waiting)
+  waiting.click("Another expedition")
+  expect waiting.texts(css(".breaths")) == ["30 breaths left"]
+  breathe(waiting, 1)
+
+  ordinary.reload()
+  ordinary.click(crab_named("Pip"))
+  helpers.next_frames()
+  expect helpers.has_lamp(ordinary, "Coco") and ordinary.is_visible("Put a lamp here (2 left)")
+  expect ordinary.attribute("Tick", "max") == "599"
+}
+
+const one_lamp = `{"lamps":[3],"answers":[],"is_revealed":false}`
+
+test "a tab that slept through a round's first move can't begin the expedition" {
+  set_time_limit(120s)
+  tab = open_expedition()
+  tab.store(:local, "round/gloom/7", one_lamp, is_heard: false)
+  if each(false, true) { breathe(tab, 1) } else { helpers.accuse(tab, "Lint") }
+  expect_barred_by_gloom(tab)
+}
+
+test "a tab that slept through the expedition's first move can't begin a round" {
+  set_time_limit(120s)
+  tab = helpers.open_colony(dive: "gloom")
+  tab.store(:local, "expedition/7", kept_expedition, is_heard: false)
+  helpers.accuse(tab, "Brine")
+  expect_air(tab, "Gloom", 20, 70)
+  expect tab.stored_keys(:local) == ["expedition/7"] and tab.count(css(".flag")) == 0
+}
+
+test "a damaged round bars no expedition, and a damaged expedition takes no colony" {
+  set_time_limit(120s)
+  tab = test_tabs.open_blank_tab()
+  tab.store(:local, "round/gloom/7", one_lamp.replace("3", "3,3"))
+  tab.store(:local, "expedition/7", kept_expedition.replace(":6", ":27"))
+  tab.visit("/?expedition=7")
+  expect_air(tab, "Glow", 30, 10)
+  tab.visit("/?dive=glow&colony=7")
+  expect is_ordinary(tab)
+}
+
+// A test's random numbers are the same on every run, so 359800 is the number that would be next.
+test "an expedition's colonies are never dealt" {
+  set_time_limit(120s)
+  is_kept = each(false, true)
+  tab = test_tabs.open_blank_tab()
+  if is_kept { tab.store(:local, "expedition/359800", kept_expedition) }
+  tab.visit("/")
+  helpers.accuse(tab, tab.texts(css(".marker"))[0])
+  expect tab.address().starts_with("/?dive=glow&colony=")
+  expect tab.address().ends_with("=359800") == not is_kept
+}
+
+// Here it's 600600.
+test "Another expedition deals a number with nothing kept" {
+  set_time_limit(120s)
+  key = each("expedition/8", "round/abyss/600600", "expedition/600600")
+  tab = test_tabs.open_blank_tab()
+  for stored in ["round/gloom/7", key] { tab.store(:local, stored, one_lamp) }
+  tab.visit("/?expedition=7")
+  tab.click("Another expedition")
+  expect tab.texts(css(".breaths")) == ["30 breaths left"]
+  expect (tab.address() == "/?expedition=600600") == (key == "expedition/8")
+}
