@@ -37,3 +37,11 @@ test "the page asks before it leaves a round for an expedition, or an expedition
   for button in ["Abyss", "Leave"] { tab.click(button) }
   expect tab.address() == "/?dive=abyss" and tab.count(css(".air")) == 0 and tab.is_visible("Pause")
 }
+
+test "the help explains expeditions, and lists their key" {
+  tab = helpers.open_expedition()
+  tab.click("How to play")
+  expect tab.has_text(css(".expeditions"), "one tank of 30 breaths")
+  expect tab.has_text(css(".expeditions"), "plus 2 for each breath left")
+  expect tab.has_text(css(".shortcuts"), "Film a second more")
+}

@@ -1,5 +1,6 @@
 import widgets/dialog
 import widgets/shortcuts
+import ../rules/expedition { breath_credit, tank }
 import ../rules/score { credit, link_credit, question_count }
 import ../state/keys
 
@@ -28,6 +29,13 @@ pub view Help() {
           "and line up the claws to find each delay."
         </li>
       </ol>
+      <p class="expeditions">
+        <strong>"An expedition "</strong>
+        "is Glow, Gloom and Abyss on one tank of {tank} breaths, and there's a new one each day. "
+        "Each colony begins with one second on film, which is free to replay, and a breath films a "
+        "second more. Ten breaths are enough to work out a colony. You score the three totals, "
+        "plus {breath_credit} for each breath left."
+      </p>
       <shortcuts.Sheet class="wide-only" commands={keys.commands}/>
       <button class="primary" on.click={keys.set_help(false)}>"Back to the crabs"</button>
     </div>
