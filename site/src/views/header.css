@@ -12,3 +12,9 @@ h1 {
 }
 
 .best { color: var(--primary); font-size: 0.75rem; font-weight: 700 }
+
+/* On a phone, the icons share the title's row, which leaves the next for the four best scores. */
+@media (width < 32rem) {
+  .segmented, .expedition { order: 1 }
+  .segmented button, .expedition { gap: 0.25rem; padding-inline: 0.5rem }
+}

@@ -27,7 +27,11 @@ pub view Header() {
         </button>
       }
     </div>
-    <button data-tip="Today's three dives, on one tank of air" on.click={await start_todays()}>
+    <button
+      class="expedition"
+      data-tip="Today's three dives, on one tank of air"
+      on.click={await start_todays()}
+    >
       "Expedition"
       <Best score={records.best_expedition()}/>
     </button>

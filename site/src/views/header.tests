@@ -45,3 +45,11 @@ test "the help explains expeditions, and lists their key" {
   expect tab.has_text(css(".expeditions"), "plus 2 for each breath left")
   expect tab.has_text(css(".shortcuts"), "Film a second more")
 }
+
+test "on a phone, the header keeps to two rows, even with four top scores" {
+  tab = test_tabs.open_blank_tab()
+  tab.store(:local, "records", `{"best":{"glow":100,"gloom":100,"abyss":100,"expedition":360}}`)
+  tab.visit("/?expedition=7")
+  tab.resize(390, 844)
+  expect tab.count(css(".best")) == 4 and tab.bounding_box(css(".page > header")).height < 110.0
+}
