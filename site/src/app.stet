@@ -15,11 +15,17 @@ import ./views/transport { Transport }
 import ./views/watching { Watching }
 
 view Page() {
-  <div class="page dark" class.has-air={game.outing is :expedition(_, _)} on.keydown={keys.press(event)}>
+  <div
+    class="page dark"
+    class.has-air={game.outing is :expedition(_, _)}
+    on.keydown={keys.press(event)}
+  >
     <Header/>
     match game.outing {
       :expedition(trip, :summary) => <main><Summary trip={trip}/></main>
-      :expedition(trip, :barred(level)) => <main><Barred number={trip.number} played={level}/></main>
+      :expedition(trip, :barred(level)) => <main>
+        <Barred number={trip.number} played={level}/>
+      </main>
       else => <Colony/>
     }
     if keys.shows_help { <Help/> }
@@ -39,7 +45,10 @@ view Colony() {
     <section class="panel" aria-label="Your guesses" tabindex="-1">
       match game.current.phase {
         :watching => <Watching/>
-        :linking(_) => <Linking key={game.query} question={game.current.questions[game.question_index]}/>
+        :linking(_) => <Linking
+          key={game.query}
+          question={game.current.questions[game.question_index]}
+        />
         :revealed(accused) => <Results key={game.query} accused={accused}/>
       }
     </section>

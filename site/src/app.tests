@@ -42,6 +42,14 @@ test "random clicks break nothing, during the questions or after the reveal" {
   tab.run_random_steps(25)
 }
 
+test "random clicks break nothing on an expedition" {
+  set_time_limit(240s)
+  tab = helpers.open_expedition()
+  helpers.breathe(tab, 2)
+  give_up(tab, "Kiwa")
+  tab.run_random_steps(25)
+}
+
 test "a smaller colony can replace a larger one whose traces are playing" {
   set_time_limit(120s)
   tab = open_colony(dive: "abyss", tick: 90)

@@ -1,10 +1,11 @@
-// Plays whole rounds with breaks in them, beside a Round that gets the same moves with no break.
+// Plays whole rounds and expeditions with breaks in them, beside Rounds that get the same moves
+// with no break.
 import random { Rng }
 import test_tabs { BrowserTab, css }
 import ../rules/dive { Dive }
 import ../rules/puzzle { Puzzle }
 import ../rules/round { Round }
-import ../views/helpers { crab_named, open_paused }
+import ../views/helpers { crab_named, open_expedition, open_paused }
 
 with test_tabs
 
@@ -78,5 +79,43 @@ test "two tabs that take turns, and are reloaded or reopened, play one unbroken 
     }
 
     for tab in tabs { expect_shown(tab, unbroken) }
+  }
+}
+
+// The air is tallied here from the ticket's words, without the Expedition type.
+test "two tabs that take turns, and come back by any link, play one expedition on one tank" {
+  set_time_limit(240s)
+  number = u32(each(0, 4_294_967_295))
+  var rng = random.new(number)
+  address = "/?expedition={number}"
+  var tabs = [open_expedition(address), open_expedition(address)], left = 30, totals = 0
+  for dive in Dive.all {
+    var unbroken = Round(Puzzle(dive, number)), filmed = 10
+    for move in [Move.lamp, :accuse, :answer] {
+      for _ in 0..1 + rng.below(if number == 0 { 3 } else { 8 }) {
+        tabs[rng.below(2)].press("f")
+        if left > 0 { (left, filmed) = (left - 1, filmed + 10) }
+      }
+
+      make(move, tabs[rng.below(2)], edit unbroken, edit rng)
+      ways_back = [address, "/", "/?dive=abyss&colony={number}"]
+      tabs[rng.below(2)].visit(ways_back[rng.below(3)])
+      for tab in tabs {
+        helpers.expect_air(tab, dive.title, left, filmed, number: number)
+        expect_shown(tab, unbroken)
+      }
+    }
+
+    make(:finish, tabs[rng.below(2)], edit unbroken, edit rng)
+    total = unbroken.total() else panic("the round wasn't revealed")
+    totals += total
+    for tab in tabs {
+      expect tab.texts(css(".total")) == ["{total} of 100"]
+      tab.click("Go on")
+    }
+  }
+
+  for tab in tabs {
+    expect tab.texts(css(".score")) == ["{totals + 2 * left} points"]
   }
 }

@@ -15,6 +15,12 @@ test "the button opens the expedition of the player's own date" {
   tab.click("Expedition")
   expect_air(tab, "Glow", 30, 10, number: number)
   expect tab.address() == "/?expedition={number}" and tab.is_visible("Play")
+  breathe(tab, 1)
+  for button in ["New colony", "Leave"] { tab.click(button) }
+  tab.visit("/")
+  expect tab.is_visible("Who started it?") and tab.count(css(".air")) == 0
+  tab.click("Expedition")
+  expect_air(tab, "Glow", 29, 20, number: number)
   if zone == "Asia/Tokyo" {
     helpers.give_up(tab, "Wisp")
     expect tab.texts(css("h2")) == ["Wisp started it!"]
@@ -36,6 +42,20 @@ test "the page asks before it leaves a round for an expedition, or an expedition
   expect_air(tab, "Glow", 29, 20, number: 20_270_107)
   for button in ["Abyss", "Leave"] { tab.click(button) }
   expect tab.address() == "/?dive=abyss" and tab.count(css(".air")) == 0 and tab.is_visible("Pause")
+}
+
+test "a kept expedition's questions can replace a larger colony's, while its traces are playing" {
+  set_time_limit(120s)
+  tab = helpers.open_expedition("/?expedition=20270107")
+  breathe(tab, 1)
+  helpers.accuse(tab, tab.texts(css(".marker"))[0])
+  tab.visit("/?dive=abyss&colony=7")
+  helpers.accuse(tab, "Zed")
+  tab.click("Question 5")
+  for button in ["Expedition", "Leave"] { tab.click(button) }
+  helpers.next_frames()
+  expect_air(tab, "Glow", 29, 20, number: 20_270_107)
+  expect tab.attribute("Question 1", "aria-pressed") == "true" and tab.is_visible("Play")
 }
 
 test "the help explains expeditions, and lists their key" {

@@ -48,6 +48,10 @@ test "the score is the three totals and 2 for each breath left, and can be copie
   expect not Puzzle(:abyss, 7).names.any(name => copied.contains(name))
   tab.reload()
   expect_286(tab)
+  tab.visit("/?dive=glow&colony=7")
+  tab.click("Family tree")
+  for total in [100, 70, 100] { go_on(tab, total) }
+  expect_286(tab)
   tab.visit("/")
   expect tab.is_visible("Who started it?") and tab.count(css(".air")) == 0
 }
