@@ -49,6 +49,52 @@ pub proof fn hiccups_show_the_chain(shown: Puzzle, crab: CrabId, other: CrabId) 
   }
 }
 
+// In ticks 0 to 99, which ten breaths put on film, the leader has one hiccup and every other crab
+// has more. Their bubbles show even in the dark.
+pub proof fn first_hiccups_show_the_leader(shown: Puzzle, crab: CrabId) {
+  require crab < shown.colony.size()
+
+  spec poses = shown.dances[crab]
+  claim any tick in 0..100 { poses[tick].is_hiccup }
+  claim (crab != leader) == any first in 0..100 {
+    any second in 0..100 {
+      first != second and poses[first].is_hiccup and poses[second].is_hiccup
+    }
+  }
+
+  has_early_hiccup_of(shown, crab, crab)
+  has_early_hiccup_of(shown, crab, leader)
+  prove (early_tick(shown, crab, crab) == early_tick(shown, crab, leader)) == (crab == leader)
+}
+
+// The first tick at which the hiccup that the other adds would reach this crab.
+spec fn early_tick(shown: Puzzle, crab: CrabId, other: CrabId) -> Int {
+  (own_hiccup(shown, other) + shown.colony.exact_lag(crab)) % hiccup_period
+}
+
+proof fn has_early_hiccup_of(shown: Puzzle, crab: CrabId, other: CrabId) {
+  require crab < shown.colony.size() and (other == crab or other == leader)
+  claim shown.dances[crab][early_tick(shown, crab, other)].is_hiccup
+
+  spec tick = (early_tick(shown, crab, other) - shown.colony.exact_lag(crab)).floor_mod(dance_ticks)
+  prove tick % hiccup_period == own_hiccup(shown, other)
+  if other == crab {
+    adds_one_hiccup(shown, crab, tick)
+  } else {
+    has_leaders_hiccup(shown, crab, tick)
+  }
+}
+
+proof fn has_leaders_hiccup(shown: Puzzle, crab: CrabId, tick: Int) {
+  require crab < shown.colony.size() and 0 <= tick < dance_ticks
+  require tick % hiccup_period == own_hiccup(shown, leader)
+  claim lined_up(shown, crab, tick).is_hiccup
+  decreases crab
+
+  adds_one_hiccup(shown, crab, tick)
+  if shown.colony.model_of(crab) is some(model) { has_leaders_hiccup(shown, model, tick) }
+}
+
 spec fn own_hiccup(shown: Puzzle, crab: CrabId) -> Int {
   recording.hiccup_point(crab, shown.first_hiccup)
 }

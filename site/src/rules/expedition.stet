@@ -27,7 +27,9 @@ pub type Expedition { pub readonly number: u32, pub readonly legs: [Leg; 3] }
 
 // The colonies are Glow, Gloom and Abyss, in that order, and all have the expedition's number.
 pub spec fn are_numbered(legs: [Leg; 3], number: u32) -> Bool {
-  every index, leg in legs { Int(leg.round.puzzle.dive) == index and leg.round.puzzle.seed == number }
+  every index, leg in legs {
+    Int(leg.round.puzzle.dive) == index and leg.round.puzzle.seed == number
+  }
 }
 
 // There's one tank, and nothing happens in a colony until the one before it has been revealed.

@@ -11,6 +11,12 @@ pub type Outing = ordinary(Round) | expedition(trip: Expedition, stop: Stop)
 
 // An expedition opens at its first unrevealed colony, or else at its summary.
 pub fn resume(take trip: Expedition) -> Outing {
+  claim result is :expedition(same, stop) and identical(same, trip) and match stop {
+    :colony(level) => trip.next_dive() == level
+    :summary => trip.next_dive() is none
+    :barred(_) => false
+  }
+
   stop = if trip.next_dive() is some(level) { Stop.colony(level) } else { Stop.summary }
   :expedition(trip, stop)
 }
@@ -35,7 +41,9 @@ pub fn Outing.round(self) -> read Round {
   }
 }
 
-pub fn Outing.stop(self) -> Stop? { if self is :expedition(_, stop) { stop } else { none } }
+pub fn Outing.stop(self) -> Stop? {
+  if self is :expedition(_, stop) { stop } else { none }
+}
 
 pub fn Outing.film(self) -> Film {
   claim (result == :whole) == (self is :ordinary(_) or @round().phase is :revealed(_))
@@ -46,9 +54,16 @@ pub fn Outing.film(self) -> Film {
 // Whether a tab drops what it has for what the browser has kept. A last reveal is final, even if
 // it's unsaved. An earlier one isn't, or the tab's next move would be saved over another's breaths.
 pub fn Outing.gives_way_to(self, kept: Outing, has_new_moves: Bool) -> Bool {
+  // A tab that could still save a move never ignores another's.
+  claim if has_new_moves and not result { not @can_breathe() and @round().phase is :revealed(_) }
+  claim if has_new_moves and not result and self is :expedition(trip, _) {
+    trip.next_dive() is none
+  }
+
   match self {
     :ordinary(played) => kept is :expedition(_, _) or (has_new_moves and played.total() is none)
-    :expedition(trip, _) => trip.score() is none and (has_new_moves or kept is :expedition(_, :barred(_)))
+    :expedition(trip, _) =>
+      trip.score() is none and (has_new_moves or kept is :expedition(_, :barred(_)))
   }
 }
 
@@ -79,9 +94,13 @@ pub fn Outing.record(edit self, played: Round) {
 
 // From a reveal, this leads to the next colony, and after the last to the summary.
 pub fn Outing.go_on(edit self) {
-  if edit self is :expedition(trip, stop) and stop is :colony(level) and trip.leg(level).is_revealed() {
+  if edit self is :expedition(trip, stop)
+      and stop is :colony(level)
+      and trip.leg(level).is_revealed() {
     stop = if Dive.all.get(Int(level) + 1) is some(deeper) { :colony(deeper) } else { :summary }
   }
 }
 
-pub fn Outing.score(self) -> Int? { if self is :expedition(trip, _) { trip.score() } else { none } }
+pub fn Outing.score(self) -> Int? {
+  if self is :expedition(trip, _) { trip.score() } else { none }
+}

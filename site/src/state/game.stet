@@ -120,7 +120,8 @@ fn keep(next: Outing) {
 }
 
 // Every move but a breath goes through here. A tab that was asleep may not have heard of another's
-// moves, so it catches up first, and drops a move that was meant for a part of the round that's over.
+// moves, so it catches up first, and drops a move that was meant for a part of the round that's
+// over.
 fn play(move: fn(edit Round)) {
   meant_for = (copy @place, copy @current.phase)
   catch_up()

@@ -42,7 +42,9 @@ pub fn has(level: Dive, seed: u32) -> Bool {
   Storage.get(:local, key_for(level, seed)) is not none or has_expedition(seed)
 }
 
-pub fn has_expedition(number: u32) -> Bool { Storage.get(:local, expedition_key(number)) is not none }
+pub fn has_expedition(number: u32) -> Bool {
+  Storage.get(:local, expedition_key(number)) is not none
+}
 
 // A round that's damaged, or that breaks a rule, counts as none.
 pub fn load(shown: Puzzle) -> Round? {
