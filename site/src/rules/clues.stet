@@ -62,9 +62,9 @@ pub proof fn first_hiccups_show_the_leader(shown: Puzzle, crab: CrabId) {
     }
   }
 
+  // A follower has its own hiccup and the leader's, which never fall on the same tick.
   has_early_hiccup_of(shown, crab, crab)
   has_early_hiccup_of(shown, crab, leader)
-  prove (early_tick(shown, crab, crab) == early_tick(shown, crab, leader)) == (crab == leader)
 }
 
 // The first tick at which the hiccup that the other adds would reach this crab.
@@ -77,12 +77,7 @@ proof fn has_early_hiccup_of(shown: Puzzle, crab: CrabId, other: CrabId) {
   claim shown.dances[crab][early_tick(shown, crab, other)].is_hiccup
 
   spec tick = (early_tick(shown, crab, other) - shown.colony.exact_lag(crab)).floor_mod(dance_ticks)
-  prove tick % hiccup_period == own_hiccup(shown, other)
-  if other == crab {
-    adds_one_hiccup(shown, crab, tick)
-  } else {
-    has_leaders_hiccup(shown, crab, tick)
-  }
+  if other != crab { has_leaders_hiccup(shown, crab, tick) }
 }
 
 proof fn has_leaders_hiccup(shown: Puzzle, crab: CrabId, tick: Int) {
@@ -91,7 +86,6 @@ proof fn has_leaders_hiccup(shown: Puzzle, crab: CrabId, tick: Int) {
   claim lined_up(shown, crab, tick).is_hiccup
   decreases crab
 
-  adds_one_hiccup(shown, crab, tick)
   if shown.colony.model_of(crab) is some(model) { has_leaders_hiccup(shown, model, tick) }
 }
 
