@@ -191,6 +191,7 @@ pub fn show_question(index: Size) {
 pub fn finish() { play((edit it) => it.finish()) }
 
 pub fn go_on() {
+  catch_up()
   var next = copy @outing
   next.go_on()
   move_on_to(next)

@@ -70,7 +70,9 @@ test "a tab that slept through another's breaths can't give them back, or spend 
   if each(false, true) { breathe(tab, 1) } else { helpers.accuse(tab, "Lint") }
   expect_air(tab, "Glow", 20, 599)
   expect tab.stored(:local, "expedition/7") == kept_expedition
+  tab.store(:local, "expedition/7", kept_expedition.replace(":6", ":7"), is_heard: false)
   tab.click("Go on")
+  expect_air(tab, "Gloom", 19, 80)
   tab.store(:local, "expedition/7", kept_expedition.replace(":6", ":9"), is_heard: false)
   breathe(tab, 1)
   expect_air(tab, "Gloom", 16, 110)
