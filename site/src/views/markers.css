@@ -69,7 +69,8 @@
   translate: calc(var(--x) * 1cqw - 50%) calc(var(--y) * 1cqw - 50%);
 }
 
-.flag.placed { width: calc(var(--width) * 1cqw); rotate: none; pointer-events: none }
+.flag.placed { width: calc(var(--width) * 1cqw); rotate: none }
+.revealed .flag.placed { pointer-events: none }
 .accused.placed :global(svg) { rotate: calc(var(--turn) * 1rad) }
 
 /* The name of a crab that has the pointer or the focus is in front of the other names. Those go
