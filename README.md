@@ -6,7 +6,7 @@ Dozens of yeti crabs wave their claws around a seafloor vent. One improvises, an
 2. **Say whom five others copy.** Hiccups get copied too, so a crab's model has all of its hiccups but one, a little earlier.
 3. **See the reveal.** It draws the tree of imitation, on the seafloor or as a family tree, and lines up the claws from the leader to any crab. Take out the delays, and the whole colony dances as one.
 
-There are three dives. Glow has 24 crabs, whose fur takes each rhythm's color. Gloom has 36 in the dark, with three lamps, and Abyss has 48 quick ones, with one lamp. A crab in the dark is dim, but its claws and bubbles can still be followed, and each lamp hangs over the crab that it was put by. Press `?` for the keys. The browser keeps your rounds, and your best score in each dive. At the end you can copy a link that gives a friend the same colony.
+There are three dives. Glow has 24 crabs, whose fur takes each rhythm's color. Gloom has 36 in the dark, with three lamps, and Abyss has 48 quick ones, with one lamp. A crab in the dark is dim, but its claws and bubbles can still be followed, and each lamp hangs over the crab that it was put by. Press `?` for the keys. The browser keeps your rounds, and your best score in each dive. At the end you can copy a link that gives a friend the same colony. For a daily challenge, there are expeditions.
 
 It's written in Stet, whose pages are experimental, and has only been tried in Chromium. It needs Node 22.15 or later, the page tests need Chromium, and the script in test/ needs Python 3 too.
 
@@ -97,6 +97,16 @@ A kept round:
 - Any round's moves read back from their text, and reopen as that same round, with the same lamps left and the same total.
 - Kept moves are accepted just when they keep the rules above for lamps, the accusation, answers and the reveal.
 
+An expedition:
+
+- Its colonies are the Glow, Gloom and Abyss of its number, and nothing happens in one until the one before it is revealed.
+- Breaths spent and breaths left make 30. A breath is spent just when it's for the first unrevealed colony and there's air. No other move changes the air, and a revealed colony never changes.
+- A colony's film is ticks 0 to 10 and ten more for each of its breaths, until its reveal, and then it's the whole dance.
+- The painters see a dance only as a clip. Two dances that are alike on film give clips with the same poses, hiccups, changes of rhythm and gliding claws. A step or a scrub ends up on film.
+- It has a score just when all three colonies are revealed. That's their totals plus 2 for each breath left.
+- In ticks 0 to 99, the leader has just one hiccup, and every other crab has more. So ten breaths show the leader by its bubbles, even in the dark. That they show the links is only tested.
+- Its moves read back from their text, and reopen as that same expedition, with the same air and score. Kept moves are accepted just when all three rounds are legal, come in order, and spend no more than 30 breaths.
+
 These are **checked on every call**, by a panic, and the tests have never met one:
 
 - A colony grows at random until it has filled its map. That it doesn't get stuck first isn't proved. It could only do so on a map that's in two pieces, and then every seed would fail the tests.
@@ -105,18 +115,20 @@ These are **checked on every call**, by a panic, and the tests have never met on
 These are **only tested**:
 
 - The puzzle is fair. A solver that sees only the dances and the spots finds every link and delay by the clue that the page gives, in each dive's first 200 puzzles and for generated seeds. Playing by that clue scores 100.
+- Ten breaths are enough. A solver that sees only ticks 0 to 110 and the spots finds the leader and every link, by the colors and rings that the questions show. The tests try each day of January 2027 and generated numbers, and it was run once on 100,000 expeditions.
 - The leader can be anywhere, its rhythm changes twelve times a minute, no copy is perfect, a follower's hiccup moves its claws, and no two crabs share a name.
 - The order of the questions.
-- All that the page does and shows. The page tests play a known colony, and read back its scores and lists, and the pixels of its crabs, traces and arrows.
+- All that the page does and shows. The page tests play a known colony, and read back its scores and lists, and the pixels of its crabs, lamps, traces and arrows. That includes where Play stops, and that no bubble, ribbon, guide or ring comes from before tick 0.
 - The delays that are painted on the arrows and the traces, which the tests read back by the shapes of their digits. They're on the picture's front layer, and clear of each other in generated colonies, including very bushy ones.
-- Saving each move, sharing it between tabs, choosing which round to open, and the best scores. Two tabs take turns at drawn rounds, with a break after every move, beside a round that has none.
-- Where the names and flags go, and that a flag always finds a clear place, in generated colonies and in the browser's own layout. It's proved only that a name keeps off the circles that it's told to, and not that those are where the shells, heads and delays are.
+- Saving each move, sharing it between tabs, choosing which round to open, and the best scores. Two tabs take turns at drawn rounds, with a break after every move, beside a round that has none. They do the same with two expeditions, beside a plain tally of the air.
+- That a colony belongs to its round or its expedition and never both, and that a tab which slept or couldn't save gives no kept breath back.
+- Where the names and flags go, and that a flag always finds a clear place, as every name does during the questions, in generated colonies and in the browser's own layout. It's proved only that a name keeps off the circles that it's told to, and not that those are where the shells, heads and delays are.
 - That no style hides a delay or a shell, and that a name which was left off shows for the pointer and the focus. test/in_sight.py looks at screenshots of one colony on a phone.
 - The tree's arrows and delays leave some of each wrong guess in sight, in generated colonies.
 
 ## The code
 
-In site/src, rules/ has the colony, the dance, the score and a round's moves, with no vars or views. state/ has the vars and the storage, paint/ draws on the canvases and places the names, and views/ has the markup. A kept round holds only its moves, so a dive and a number must always give the same puzzle.
+In site/src, rules/ has the colony, the dance, its film, the score, and the moves of a round and of an expedition, with no vars or views. state/ has the vars and the storage, paint/ draws on the canvases and places the names, and views/ has the markup. A kept round or expedition holds only its moves, so a dive and a number must always give the same puzzle.
 
 The page uses Stet's look, icons, dialog, tabs, toasts, tooltips, shortcuts and data table. It leaves out three parts that might have fitted:
 
