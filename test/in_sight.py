@@ -36,19 +36,27 @@ fn box_of(tab: test_tabs.BrowserTab, target: Str) -> List<F64> {
   box = tab.bounding_box(target)
   [box.x, box.y, box.width, box.height]
 }
+// The browser stretches a canvas to whole pixels, which can be half of one from its box.
+fn as_painted(at: F64, start: F64, length: F64) -> F64 {
+  start.round() + (at - start) / length * ((start + length).round() - start.round())
+}
 fn look(tab: test_tabs.BrowserTab, title: Str, crab: Str) -> Text {
   wait(500ms)
   tab.screenshot(title)
   crabs = Puzzle(:abyss, 7).colony
+  picture = tab.bounding_box(css(".crabs"))
   var shells = List.filled(48, Point { x: 0.0, y: 0.0 }), delays = List<Point>()
   for index, box in tab.bounding_boxes(css(".marker")) {
     (x, y) = (box.x + box.width / 2.0, box.y + box.height * (0.5 + 0.09 / 0.86))
-    shells[crabs.in_reading_order()[index]] = Point { x, y }
+    shells[crabs.in_reading_order()[index]] = Point {
+      x: as_painted(x, picture.x, picture.width),
+      y: as_painted(y, picture.y, picture.height),
+    }
   }
   for id, shell in shells {
     if crabs.model_of(id) is some(model) { delays.push(shell.toward(shells[model], 0.5)) }
   }
-  unit = tab.bounding_box(css(".crabs")).width / 1000.0
+  unit = picture.width / 1000.0
   (ring, name) = (box_of(tab, crab_named(crab)), box_of(tab, css(".marker .name", text: crab)))
   json.encode(Look { title, unit, shells, delays, ring, name })
 }
