@@ -15,6 +15,16 @@ It's written in Stet, whose pages are experimental, and has only been tried in C
     stet test --thorough --scripts    # runs the tests
     stet release                      # writes the site to site/dist
 
+## Gaps
+
+Before the reveal, a neighbor's row in the traces gives its gap: the ticks between that neighbor and the top row's crab taking up the same new rhythm. It reads "7 ahead" if the neighbor is sooner, "11 behind" if it's later, and "in step" if they change together.
+
+- A gap is exact, and doesn't depend on the tick that's showing. If one crab is 7 ahead of another, that other is 7 behind it.
+- It looks and reads the same whether or not one of the two copies the other.
+- The top row has no gap. Nor has a row in the dark, or any row while the top crab is in the dark.
+- In an expedition, a row has no gap until the film shows both crabs taking up the same new rhythm, since nothing in the traces may come from a tick that isn't on film. So a breath can add a gap, and never changes one. A change at tick 0 doesn't count, as the tick before it isn't on film.
+- From 390 pixels wide, a gap fits on one line, and covers no ribbon or ring. A screen reader hears it with the name.
+
 ## Kept rounds
 
 - Each colony's lamps, accusation, answers and reveal are saved as you make them, by its dive and number. The tick and the picked crab aren't.
@@ -30,7 +40,7 @@ It's written in Stet, whose pages are experimental, and has only been tried in C
 
 ## Expeditions
 
-An expedition is a daily challenge in which looking costs something. `?expedition=N` is Glow N, Gloom N and Abyss N, in that order, each with its usual lamps, questions, reveal and total. N is any colony number, and outranks a dive or a colony in the address. A bad N is ignored. The header's "Expedition" opens today's, whose number is your local date, as in 20270108.
+An expedition is a daily challenge in which looking costs something. `?expedition=N` is Glow N, Gloom N and Abyss N, in that order, each with its usual lamps, questions, reveal and total. N is any colony number, and outranks a dive or a colony in the address. A bad N is ignored. The header's "Expedition" opens today's, whose number is your local date, as in 20270108. That button shows as on whenever any expedition is open, including at its summary and on the page that says it can't begin.
 
 **Nothing can stop you studying a colony by its ordinary link beforehand.** Looking leaves nothing in the browser, so an expedition's score is on your honor.
 
@@ -44,7 +54,7 @@ Air and film:
 
 The score:
 
-- At each reveal, "Go on" leads to the next colony, and after Abyss to the summary.
+- At each reveal, "Go on" leads to the next colony, and after Abyss to the summary. The link button there copies the expedition's link, since a move by the colony's own would bar a friend from the expedition.
 - The score is the three totals, plus 2 for each breath left. "Copy my result" copies it with the expedition's link, and names no crab. "Another expedition" deals a number with nothing kept.
 - Each total counts for its dive's best at its reveal, and the score counts for your best expedition at the third.
 
