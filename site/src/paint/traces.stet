@@ -22,7 +22,14 @@ const midline = 29.0
 const claw_reach = 15.0
 
 // A row with a head start is drawn that many ticks into its future.
-pub data Row { crab: CrabId, is_lit: Bool = true, delay: Int? = none, head_start: F64 = 0.0 }
+pub data Row {
+  crab: CrabId,
+  is_lit: Bool = true,
+  gap: Int? = none,
+  delay: Int? = none,
+  head_start: F64 = 0.0,
+}
+
 pub data Chart { rows: List<Row>, shows_hiccups: Bool = false }
 
 pub fn Chart.height(self) -> F64 { F64(@rows.size) * row_height }

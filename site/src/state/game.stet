@@ -3,6 +3,7 @@ import router
 import storage
 import ../rules/colony { CrabId, leader }
 import ../rules/dive { Dive }
+import ../rules/gap
 import ../rules/moves
 import ../rules/outing { Outing }
 import ../rules/round { Round }
@@ -44,6 +45,8 @@ pub live compared: List<CrabId> = match @subject {
 }
 
 pub fn name_of(crab: CrabId) -> Text { @shown.names[crab] }
+
+pub fn gap_of(crab: CrabId) -> Int? { gap.between(@outing, try @subject, crab) }
 
 fn opening_question(played: Round) -> Size {
   played.questions.find_where(asked => asked.answer is none) else (question_count - 1)

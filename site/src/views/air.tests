@@ -82,7 +82,7 @@ test "the traces have the film, and nothing from before tick 0" {
   tab.type("Tick", "10")
   tab.click(crab_named("Olaf"))
   next_frames()
-  rows = tab.texts(css(".trace"))
+  rows = tab.texts(css(".trace strong"))
   for (name, turns_blue_at) in [("Lint", 0), ("Olaf", 4), ("Wisp", 13)] {
     row = rows.find(name) else panic("{name} has no trace")
     for tick in 0..10 {

@@ -29,6 +29,13 @@ pub view Help() {
           "and line up the claws to find each delay."
         </li>
       </ol>
+      <p class="gaps">
+        <strong>"A gap "</strong>
+        "under a neighbor's name counts the ticks between it and the top row's crab taking up the "
+        "same new rhythm. It's “7 ahead” if the neighbor is 7 ticks sooner, “11 behind” if it's 11 "
+        "later, and “in step” if they change together. It doesn't say who copies whom. Both crabs "
+        "have to be lit, and in an expedition both changes have to be on film."
+      </p>
       <p class="expeditions">
         <strong>"An expedition "</strong>
         "is Glow, Gloom and Abyss on one tank of {tank} breaths, and there's a new one each day. "

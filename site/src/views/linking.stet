@@ -8,7 +8,8 @@ import ./trace_list { TraceList }
 
 pub view Linking(question: Question) {
   live name = game.name_of(question.crab)
-  live chart = Chart { rows: game.compared.map(crab => Row { crab }), shows_hiccups: true }
+  live rows = game.compared.map(crab => Row { crab, gap: game.gap_of(crab) })
+  live chart = Chart { rows: @rows, shows_hiccups: true }
 
   <hgroup>
     <p class="step">"Step 2 of 3"</p>

@@ -19,9 +19,9 @@ test "only a neighbor can be the answer, and an answer can be changed and come b
   tab = open_colony()
   accuse(tab, "Lint")
   expect tab.texts(css(".marker:enabled")) == ["Rita", "Otto", "Tuft", "Lint"]
-  expect tab.texts(css(".trace:enabled")) == ["Rita", "Otto", "Tuft", "Lint"]
+  expect tab.texts(css(".trace:enabled strong")) == ["Rita", "Otto", "Tuft", "Lint"]
   tab.click(crab_named("Rita"))
-  tab.click(css(".trace", text: "Tuft"))
+  tab.click(css(".trace", text: "Tuft 9 behind"))
   tab.click("Next crab")
   expect tab.count(css(".trace[aria-pressed=true]")) == 0
   tab.click("Question 1, answered")
@@ -46,7 +46,7 @@ test "a crab has its model's rings, its delay later, and one more" {
   accuse(tab, "Lint")
   tab.click("Question 2")
   next_frames()
-  expect tab.texts(css(".trace")) == ["Otto", "Zed", "Ida", "Rita", "Clem", "Fern", "Tuft"]
+  expect tab.texts(css(".trace strong")) == ["Otto", "Zed", "Ida", "Rita", "Clem", "Fern", "Tuft"]
   (ottos, ferns) = (rings(tab, 0), rings(tab, 5))
   expect ottos.size == 3 and ferns.size == 2
   for ago in ferns { expect ottos.has((ago - 5).floor_mod(100)) }
@@ -78,6 +78,7 @@ test "a double click doesn't skip a question" {
 test "a hiccup that has just happened has one ring, and not one at each end" {
   tab = open_colony(tick: 282)
   accuse(tab, "Lint")
-  expect tab.texts(css(".trace"))[4] == "Lint" and trace_color(tab, 4, 0.0, down: 5.2).a > 200
+  expect tab.texts(css(".trace strong"))[4] == "Lint"
+    and trace_color(tab, 4, 0.0, down: 5.2).a > 200
   expect trace_color(tab, 4, 99.1, down: 8.0).a == 0
 }

@@ -1,5 +1,5 @@
 /* The canvas sets the height, and the rows share it out evenly behind the canvas. */
-.traces { position: relative; width: 100%; max-width: 32rem; margin-inline: auto }
+.traces { position: relative; width: 100%; max-width: 32rem; margin-inline: auto; container-type: inline-size }
 .ribbons { position: relative; display: block; width: 100%; pointer-events: none }
 .rows { position: absolute; inset: 0; display: grid; grid-auto-rows: minmax(0, 1fr) }
 
@@ -24,3 +24,6 @@
 .trace[aria-pressed="true"] { box-shadow: inset 0 0 0 1.5px #fff3e0 }
 .trace small { color: var(--muted-foreground); font-size: 0.6875rem }
 .trace em { position: absolute; inset: 0; align-content: center; text-align: center; color: var(--muted-foreground) }
+
+/* The room to the left of the ribbons shrinks with the canvas, so a gap has to shrink too. */
+.trace .gap { font-size: min(0.6875rem, 2.95cqw); letter-spacing: -0.01em; white-space: nowrap }

@@ -2,6 +2,7 @@
 import browser
 import ../paint/brush
 import ../paint/traces { Chart }
+import ../rules/gap
 import ../state/game
 import ../state/playback
 
@@ -28,6 +29,7 @@ pub view TraceList(chart: Chart, label: Str) {
           on.click={game.point_at(row.crab)}
         >
           <strong>{game.name_of(row.crab)}</strong>
+          if row.gap is some(ticks) { <small class="gap">{gap.describe(ticks)}</small> }
           if row.delay is some(delay) { <small>{delay.with_noun("tick", "ticks")}</small> }
           if not row.is_lit { <em>"in the dark"</em> }
         </button>

@@ -7,7 +7,7 @@ test "the traces show when a new rhythm reached a crab and each of its neighbors
   tab = open_colony(tick: 280)
   tab.click(crab_named("Zed"))
   next_frames()
-  expect tab.texts(css(".trace")) == ["Zed", "Ida", "Rita", "Otto"]
+  expect tab.texts(css(".trace strong")) == ["Zed", "Ida", "Rita", "Otto"]
 
   // They trail Lint, who changed 37 ticks ago, by 22, 30, 16 and 14 ticks.
   for row, ticks_ago in [15, 7, 21, 23] { expect turns_blue(tab, row, ticks_ago) }
@@ -19,9 +19,9 @@ test "the traces show when a new rhythm reached a crab and each of its neighbors
 test "a trace's row picks its crab, and the traces follow while paused" {
   tab = open_colony(tick: 280)
   tab.click(crab_named("Zed"))
-  tab.click(css(".trace", text: "Rita"))
+  tab.click(css(".trace", text: "Rita 6 ahead"))
   next_frames()
-  expect tab.texts(css(".trace")) == ["Rita", "Zed", "Otto", "Fern"]
+  expect tab.texts(css(".trace strong")) == ["Rita", "Zed", "Otto", "Fern"]
   for row, ticks_ago in [21, 15, 23, 28] { expect turns_blue(tab, row, ticks_ago) }
 }
 

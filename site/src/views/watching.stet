@@ -33,7 +33,11 @@ pub view Watching() {
 }
 
 view Suspect(crab: CrabId) {
-  live rows = game.compared.map(other => Row { crab: other, is_lit: game.current.is_lit(other) })
+  live rows = game.compared.map(other => Row {
+    crab: other,
+    is_lit: game.current.is_lit(other),
+    gap: game.gap_of(other),
+  })
 
   <div class="actions">
     if not game.shown.dive.is_lit() {
