@@ -51,20 +51,26 @@ pub view Results(accused: CrabId) {
         <button on.click={game.start(deeper)}><Icon name={icons.arrow_down}/>"Dive deeper"</button>
       }
     }
-    <button
-      class="icon"
-      aria-label="Copy a link to this colony"
-      data-tip="Copy a link to this colony"
-      on.click={await copy_link()}
-    >
-      <Icon name={icons.link}/>
-    </button>
+    // A move by the colony's own link would bar a friend from its expedition.
+    if game.outing is :expedition(trip, _) {
+      <LinkButton what="expedition" query="?expedition={trip.number}"/>
+    } else {
+      <LinkButton what="colony" query={game.query}/>
+    }
   </div>
 }
 
-fn copy_link() {
-  link = sharing.link_to(game.query)
-  await sharing.copy_text(link, "link", "Link copied. A friend will get this very colony.")
+view LinkButton(what: Str, query: Str) {
+  live label = "Copy a link to this {what}"
+
+  fn copy_link() {
+    link = sharing.link_to(query)
+    await sharing.copy_text(link, "link", "Link copied. A friend will get this very {what}.")
+  }
+
+  <button class="icon" aria-label={@label} data-tip={@label} on.click={await copy_link()}>
+    <Icon name={icons.link}/>
+  </button>
 }
 
 fn accusation_verdict(accused: CrabId) -> Text {

@@ -88,3 +88,22 @@ test "a copied link gives a friend the same colony, with nothing revealed" {
   friend = test_tabs.open_tab("/?{query}", browser: "friend")
   expect friend.texts(css(".marker")) == names and friend.is_visible("Who started it?")
 }
+
+test "an expedition's reveal copies the expedition's link, and an ordinary one the colony's" {
+  set_time_limit(120s)
+  tab = helpers.open_expedition()
+  helpers.breathe(tab, 2)
+  give_up(tab, "Dune")
+  expect not tab.is_visible("Copy a link to this colony")
+  tab.click("Copy a link to this expedition")
+  expect tab.is_visible("Link copied. A friend will get this very expedition.")
+  (_, some(query)) = (tab.copied() else "").cut('?') else panic("no link was copied")
+  expect query == "expedition=7"
+  helpers.expect_air(helpers.open_expedition("/?{query}", browser: "friend"), "Glow", 30, 10)
+
+  ordinary = open_colony(browser: "third")
+  give_up(ordinary, "Dune")
+  ordinary.click("Copy a link to this colony")
+  expect ordinary.is_visible("Link copied. A friend will get this very colony.")
+  expect (ordinary.copied() else "").ends_with("/?dive=glow&colony=7")
+}
