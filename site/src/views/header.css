@@ -13,6 +13,10 @@ h1 {
 
 .best { color: var(--primary); font-size: 0.75rem; font-weight: 700 }
 
+/* In this palette, the look's own pressed button can hardly be told from any other. */
+.expedition[aria-pressed="true"] { background: var(--primary); color: var(--primary-foreground) }
+.expedition[aria-pressed="true"] .best { color: inherit }
+
 /* On a phone, the icons share the title's row, which leaves the next for the four best scores. */
 @media (width < 32rem) {
   .segmented, .expedition { order: 1 }

@@ -29,6 +29,7 @@ pub view Header() {
     </div>
     <button
       class="expedition"
+      aria-pressed={game.outing is :expedition(_, _)}
       data-tip="Today's three dives, on one tank of air"
       on.click={await start_todays()}
     >

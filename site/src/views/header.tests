@@ -1,5 +1,5 @@
 import clock { FakeClock }
-import test_tabs { css }
+import test_tabs { BrowserTab, css }
 import ./helpers { breathe, expect_air }
 
 // It's 15:05 on 7 January 2027 in London, and five past midnight in Tokyo.
@@ -56,6 +56,30 @@ test "a kept expedition's questions can replace a larger colony's, while its tra
   helpers.next_frames()
   expect_air(tab, "Glow", 29, 20, number: 20_270_107)
   expect tab.attribute("Question 1", "aria-pressed") == "true" and tab.is_visible("Play")
+}
+
+fn is_on(tab: BrowserTab) -> Bool { tab.attribute(css(".expedition"), "aria-pressed") == "true" }
+
+test "the button is on whenever an expedition is open, even one that isn't today's or is barred" {
+  set_time_limit(120s)
+  tab = helpers.open_expedition()
+  expect is_on(tab)
+  for accused in ["Dune", "Brine", "Zed"] {
+    helpers.give_up(tab, accused)
+    expect is_on(tab)
+    tab.click("Go on")
+    expect is_on(tab)
+  }
+
+  expect tab.is_visible("Back at the surface")
+  tab.click("New colony")
+  expect not is_on(tab)
+
+  other = helpers.open_colony(browser: "other")
+  helpers.accuse(other, "Dune")
+  expect not is_on(other)
+  other.visit("/?expedition=7")
+  expect other.is_visible("Glow 7 has been played") and is_on(other)
 }
 
 test "the help explains expeditions, and lists their key" {
