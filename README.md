@@ -2,7 +2,7 @@
 
 Dozens of yeti crabs wave their claws around a seafloor vent. One improvises, and each of the others copies a neighbor, a moment late and a little imperfectly. Find the one that started it.
 
-1. **Accuse a crab.** Watch where each new rhythm begins. Pick a crab to compare its claws with its neighbors'. You can pause, step, slow or scrub the dance, which lasts a minute and then repeats. A tick is a tenth of a second.
+1. **Accuse a crab.** Watch where each new rhythm begins. Pick a crab to compare its claws with its neighbors', and to see how many ticks ahead or behind each one is. You can pause, step, slow or scrub the dance, which lasts a minute and then repeats. A tick is a tenth of a second.
 2. **Say whom five others copy.** Hiccups get copied too, so a crab's model has all of its hiccups but one, a little earlier.
 3. **See the reveal.** It draws the tree of imitation, on the seafloor or as a family tree, and lines up the claws from the leader to any crab. Take out the delays, and the whole colony dances as one.
 
@@ -117,10 +117,16 @@ An expedition:
 - In ticks 0 to 99, the leader has just one hiccup, and every other crab has more. So ten breaths show the leader by its bubbles, even in the dark. That they show the links is only tested.
 - Its moves read back from their text, and reopen as that same expedition, with the same air and score. Kept moves are accepted just when all three rounds are legal, come in order, and spend no more than 30 breaths.
 
+A gap:
+
+- It's exact: whatever rhythm the top crab has at any tick, the other has it one gap later. It's the difference between their lags, whoever copies whom.
+- If one crab has a gap from another, that other has the opposite gap from it.
+- Two different crabs have a gap just when both are lit, and the film has a change of rhythm in one and that same change in the other. So in an expedition, every gap can be counted between two ticks that are on film.
+
 These are **checked on every call**, by a panic, and the tests have never met one:
 
 - A colony grows at random until it has filled its map. That it doesn't get stuck first isn't proved. It could only do so on a map that's in two pieces, and then every seed would fail the tests.
-- A crab that the page accuses or puts a lamp by, or a question that it answers, is one that the round has.
+- A crab that the page accuses, puts a lamp by or gives a gap for, or a question that it answers, is one that the round has.
 
 These are **only tested**:
 
@@ -128,6 +134,8 @@ These are **only tested**:
 - Ten breaths are enough. A solver that sees only ticks 0 to 110 and the spots finds the leader and every link, by the colors and rings that the questions show. The tests try each day of January 2027 and generated numbers, and it was run once on 100,000 expeditions.
 - The leader can be anywhere, its rhythm changes twelve times a minute, no copy is perfect, a follower's hiccup moves its claws, and no two crabs share a name.
 - The order of the questions.
+- In an ordinary round, every lit neighbor of a lit crab has a gap, since the dance has changes to count from. The tests count the gaps from the dances alone, in generated colonies and after each breath of generated expeditions.
+- A gap's words, which rows it's on, and that it fits. That's measured at three window sizes, in one font, with gaps of two digits. There's no room for three, but the longest gap in each dive's first 200,000 colonies is 47.
 - All that the page does and shows. The page tests play a known colony, and read back its scores and lists, and the pixels of its crabs, lamps, traces and arrows. That includes where Play stops, and that no bubble, ribbon, guide or ring comes from before tick 0.
 - The delays that are painted on the arrows and the traces, which the tests read back by the shapes of their digits. They're on the picture's front layer, and clear of each other in generated colonies, including very bushy ones.
 - Saving each move, sharing it between tabs, choosing which round to open, and the best scores. Two tabs take turns at drawn rounds, with a break after every move, beside a round that has none. They do the same with two expeditions, beside a plain tally of the air.
@@ -138,7 +146,7 @@ These are **only tested**:
 
 ## The code
 
-In site/src, rules/ has the colony, the dance, its film, the score, and the moves of a round and of an expedition, with no vars or views. state/ has the vars and the storage, paint/ draws on the canvases and places the names, and views/ has the markup. A kept round or expedition holds only its moves, so a dive and a number must always give the same puzzle.
+In site/src, rules/ has the colony, the dance, its film, the gaps, the score, and the moves of a round and of an expedition, with no vars or views. state/ has the vars and the storage, paint/ draws on the canvases and places the names, and views/ has the markup. A kept round or expedition holds only its moves, so a dive and a number must always give the same puzzle.
 
 The page uses Stet's look, icons, dialog, tabs, toasts, tooltips, shortcuts and data table. It leaves out three parts that might have fitted:
 
