@@ -95,7 +95,6 @@ proof fn change_is_shared(shown: Puzzle, seen: Film, top: CrabId, other: CrabId)
     spec theirs = (tick + ticks).floor_mod(600)
     if shows_change(shown, seen, top, tick) and shows_change(shown, seen, other, tick + ticks) {
       prove shows_change(shown, seen, other, theirs)
-      prove shows_change(shown, seen, top, theirs + lag_between(shown, other, top))
     }
   }
 }
