@@ -76,7 +76,11 @@ In the reveal, once the crabs have settled, in both views and from 390 pixels wi
 
 ## The rules
 
-These are **proved**, for every call that returns. The proofs are of site/src/rules, the tree's list of arrows and the placing of names. They stop short of what the page passes to that code, and of what it draws with the answers.
+The rules below are **proved** of the code that works them out, unless it panics. Three things lie between that code and the player, and are only tested:
+
+- That the page hands that code the right move, and draws and saves its answers faithfully.
+- That a tab applies each move and breath to the expedition that it has open, and shows that expedition's own film and score.
+- That a dive and a number still give the same puzzle in a later version of the page, so that kept moves and links mean what they did.
 
 The colony:
 
@@ -88,9 +92,10 @@ The colony:
 
 The dances, in every puzzle:
 
-- At every tick, a follower has the rhythm that its model had one delay before, by the same links that the guesses are scored by. Each claw is within 5 parts in 100 of where the model's was, except at the follower's own hiccup, which is one tick in 100.
-- Played ahead by its lag, every crab has the leader's rhythm at every tick.
-- Played that way, a crab has all of another's hiccups just when that other is on its chain from the leader.
+- At every tick, a follower has the rhythm that its model, the crab that it copies, had one delay before. These are the same links that your guesses are scored by.
+- Each claw is within 5 parts in 100 of where the model's was, except at the follower's own hiccup, which is one tick in 100.
+- With the delays taken out, every crab has the leader's rhythm at every tick.
+- With the delays taken out, a crab has all the hiccups of each crab on its chain from the leader, and lacks at least one of every other crab's.
 
 A round:
 
@@ -104,7 +109,7 @@ A round:
 
 A kept round:
 
-- Any round's moves read back from their text, and reopen as that same round, with the same lamps left and the same total.
+- Any round can be written as text and reopened as that same round, with the same lamps left and the same total.
 - Kept moves are accepted just when they keep the rules above for lamps, the accusation, answers and the reveal.
 
 An expedition:
@@ -112,16 +117,17 @@ An expedition:
 - Its colonies are the Glow, Gloom and Abyss of its number, and nothing happens in one until the one before it is revealed.
 - Breaths spent and breaths left make 30. A breath is spent just when it's for the first unrevealed colony and there's air. No other move changes the air, and a revealed colony never changes.
 - A colony's film is ticks 0 to 10 and ten more for each of its breaths, until its reveal, and then it's the whole dance.
-- The painters see a dance only as a clip. Two dances that are alike on film give clips with the same poses, hiccups, changes of rhythm and gliding claws. A step or a scrub ends up on film.
+- The film gives nothing else away: its claws, hiccups and changes of rhythm depend only on the ticks that are on it. A step or a scrub ends up on one of those ticks.
 - It has a score just when all three colonies are revealed. That's their totals plus 2 for each breath left.
-- In ticks 0 to 99, the leader has just one hiccup, and every other crab has more. So ten breaths show the leader by its bubbles, even in the dark. That they show the links is only tested.
-- Its moves read back from their text, and reopen as that same expedition, with the same air and score. Kept moves are accepted just when all three rounds are legal, come in order, and spend no more than 30 breaths.
+- In ticks 0 to 99, the leader has just one hiccup, and every other crab has more. So ten breaths are enough to tell the leader. It's only tested that a hiccup shows as a bubble, even in the dark, and that ten breaths show the links too.
+- It can be written as text and reopened as that same expedition, with the same air and score.
+- Its kept moves are accepted just when all three rounds are legal, come in order, and spend no more than 30 breaths.
 
 A gap:
 
-- It's exact: whatever rhythm the top crab has at any tick, the other has it one gap later. It's the difference between their lags, whoever copies whom.
+- It's exact: the two crabs take up every rhythm just that many ticks apart. It's the difference between their lags, whoever copies whom.
 - If one crab has a gap from another, that other has the opposite gap from it.
-- Two different crabs have a gap just when both are lit, and the film has a change of rhythm in one and that same change in the other. So in an expedition, every gap can be counted between two ticks that are on film.
+- Two different crabs have a gap just when both are lit, and the film shows both making the same change of rhythm. So in an expedition, every gap can be counted between two ticks that are on film.
 
 These are **checked on every call**, by a panic, and the tests have never met one:
 
@@ -135,7 +141,7 @@ These are **only tested**:
 - The leader can be anywhere, its rhythm changes twelve times a minute, no copy is perfect, a follower's hiccup moves its claws, and no two crabs share a name.
 - The order of the questions.
 - In an ordinary round, every lit neighbor of a lit crab has a gap, since the dance has changes to count from. The tests count the gaps from the dances alone, in generated colonies and after each breath of generated expeditions.
-- A gap's words, which rows it's on, and that it fits. That's measured at three window sizes, in one font, with gaps of two digits. There's no room for three, but the longest gap in each dive's first 200,000 colonies is 47.
+- A gap's words, including which way is "ahead", the rows that it's on, and that it fits. That's measured at three window sizes, in one font, with gaps of two digits. There's no room for three, but the longest gap in each dive's first 200,000 colonies is 47.
 - All that the page does and shows. The page tests play a known colony, and read back its scores and lists, and the pixels of its crabs, lamps, traces and arrows. That includes where Play stops, and that no bubble, ribbon, guide or ring comes from before tick 0.
 - The delays that are painted on the arrows and the traces, which the tests read back by the shapes of their digits. They're on the picture's front layer, and clear of each other in generated colonies, including very bushy ones.
 - Saving each move, sharing it between tabs, choosing which round to open, and the best scores. Two tabs take turns at drawn rounds, with a break after every move, beside a round that has none. They do the same with two expeditions, beside a plain tally of the air.
@@ -146,7 +152,7 @@ These are **only tested**:
 
 ## The code
 
-In site/src, rules/ has the colony, the dance, its film, the gaps, the score, and the moves of a round and of an expedition, with no vars or views. state/ has the vars and the storage, paint/ draws on the canvases and places the names, and views/ has the markup. A kept round or expedition holds only its moves, so a dive and a number must always give the same puzzle.
+In site/src, rules/ has the colony, the dance, its film, the gaps, the score, and the moves of a round and of an expedition, with no vars or views. state/ has the vars and the storage, paint/ draws on the canvases and places the names, and views/ has the markup. The painters take a dance only as a clip of its film, which keeps unfilmed ticks off the canvases. A kept round or expedition holds only its moves, so a dive and a number must always give the same puzzle.
 
 The page uses Stet's look, icons, dialog, tabs, toasts, tooltips, shortcuts and data table. It leaves out three parts that might have fitted:
 
