@@ -1,5 +1,46 @@
 # Reviews
 
+## 2027-01-08, second review, at 384287a
+
+Three bugs. The first affects every expedition, and the other two need unusual conditions. No code has changed since the review below, so its bug and its four questions are still open.
+
+### Bugs
+
+**1. In every expedition, Glow's reveal gives away the leaders of Gloom and Abyss.** Count the crabs row by row from the top left. If Glow's leader is number g, then Gloom's is one of the two crabs at about 1.5g, and Abyss's is number 2g - 1 or 2g. So all three sit about as far down their pictures, which a daily player could notice.
+
+- Input: open `?expedition=20270110` in a browser that has kept nothing. Accuse any crab, and reveal. The leader is Fern, the 22nd crab. Go on, and with no breath, lamp or Play, accuse the 33rd, Moss, and reveal. In Abyss, accuse the 44th, Una.
+- Right answer: one colony's reveal says nothing of who leads the next, so these guesses are right one time in 36 and one in 48. README.md says that "the leader can be anywhere", and that in an expedition "looking costs something". This uses no ordinary link, so a player who keeps to the honor rule gets it too.
+- What it did: both accusations earned 50, with all 30 breaths left. Today's leaders are the 14th, 21st and 27th crabs, and Expedition 7's are the 17th, 26th and 34th.
+- How often: both leaders were among those two crabs on all 365 days of 2027, and for all of 3,000 other numbers. Guessing this way, with the earlier reveals to go by, found Gloom's leader on 228 of the days and Abyss's on 299. The two accusations averaged 85 points of 100, where always accusing one crab in the middle averaged 25.
+
+**2. If the browser's graphics are reset, the crabs vanish and the ribbons lie beside the wrong names.** That happens when its GPU process restarts, as after a driver's reset. A reload mends it.
+
+- Input: with canvases drawn by the GPU, open `?dive=glow&colony=7` and pick Olaf. Restart the GPU process, and press Play. Here that was DevTools' `Browser.crashGpuProcess`, in Chromium started with `--use-gl=angle --use-angle=swiftshader --enable-unsafe-swiftshader --ignore-gpu-blocklist --enable-gpu-rasterization`.
+- Right answer: the colony and its traces are drawn again once the browser has restored the canvases, as it did here. SPEC.md's game is to watch the crabs.
+- What it did: after ten seconds of play there was still no crab and no seabed, only names, smoke and bubbles. The six ribbons were half their size, two to a row, so Tuft's lay in Olaf's row, and the rows of Lint, Una and Wisp were empty. Nothing said to reload. In Expedition 7, F still spent a breath on the empty picture.
+
+**3. In a light high-contrast theme, the hiccups' rings can't be seen.** They're white on white.
+
+- Input: emulate `forced-colors: active` with `prefers-color-scheme: light`. Open `?dive=glow&colony=7`, accuse Olaf, and answer Lint.
+- Right answer: each row shows its rings, as it does in the dark high-contrast theme. The page says to find the neighbor "with the same pattern of rings but one fewer".
+- What it did: only Lint's row, the chosen one, showed a ring. Fern's, which every neighbor has to be compared with, showed none, and nor did Rita's, Otto's or Tuft's.
+
+### For the owner to decide
+
+**May a number's puzzles change, to mend bug 1?** README.md says that a dive and a number must always give the same puzzle, since kept rounds and links rely on it, and that Expedition N is Glow N, Gloom N and Abyss N. Both can't hold for a number that's mended.
+
+### What was tried
+
+This was on the built page in Chromium, apart from the counts in bug 1 and the last line, which came from `stet eval`. Eight expeditions were played on the page to confirm bug 1. No other browser, real phone, real GPU or real screen reader was tried. None of the following found a bug.
+
+- **The reveal's line-up,** for all 216 crabs of six colonies, at tick 0, 300 or 599. With the delays taken out, every row had the leader's colors, and each chain's delays added up to its lag.
+- **Keys alone,** through an expedition's Glow, for 100. F and "." work from the slider, and F with Caps Lock. F does nothing on a Russian layout, where the button is still there.
+- **Back,** to a page that the browser had held in memory while its round or its air changed elsewhere. It caught up both times.
+- **Storage:** 30,000 kept rounds, with which the page opened in a second; five damaged or odd lists of best scores; and storage cleared during an expedition.
+- **Windows:** eight sizes, including phones on their sides and short laptops. At 320 wide, the page scrolls sideways by 6 pixels. In 60 Abyss reveals at three touch sizes, the "Seafloor" and "Family tree" buttons hid no flag or name.
+- **Others:** double clicks and taps on "Stay" and "Keep guessing", which changed no answer; six locales, including Thai, Persian and Japanese calendars; a refused clipboard; and 60 rounds in one tab, where memory leveled off under 7 MB.
+- **Old links:** 120 puzzles have the same colony, names and questions as when rounds were first kept.
+
 ## 2027-01-08, at a5fcb91
 
 One small bug, which needs the browser's storage to be full. No wrong gap, score or count of air was found.
