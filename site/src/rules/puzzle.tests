@@ -1,4 +1,6 @@
+import crc
 import ./dance { wrap }
+import ./layout
 import ./round { Round }
 
 // These tests play the game as a careful person could, from the dances and the spots alone.
@@ -78,4 +80,32 @@ test "every follower slips a little, and jerks both claws at its own hiccups" (
     expect gaps.count(gap => gap != (0, 0)) > 300
     expect gaps.count(gap => gap == (35, 35)) == 6
   }
+}
+
+// All of a puzzle that a player could see, boiled down to one number.
+fn fingerprint(shown: Puzzle) -> u32 {
+  var text = shown.names.join(" ")
+  for crab in shown.crabs_to_ask(leader) { text.add(" {crab}") }
+  for id, place in layout.on_seafloor(shown).places {
+    text.add(" {place.x.to_fixed(2)} {place.y.to_fixed(2)}")
+    if shown.colony.crabs[id].link is some(link) { text.add(" {link.model} {link.delay}") }
+    for pose in shown.dances[id] {
+      text.add(" {pose.left} {pose.right} {pose.rhythm.name} {pose.is_hiccup}")
+    }
+  }
+
+  crc.crc32(0, text)
+}
+
+fn fingerprints(seed: u32) -> List<u32> { Dive.all.map(dive => fingerprint(Puzzle(dive, seed))) }
+
+// Links and kept moves name a puzzle only by its dive and number.
+test "every Glow, and every number below 20270110, gives the puzzle that it always has" {
+  expect fingerprints(0) == [1466397961, 1601400276, 3567107420]
+  expect fingerprints(999_999) == [943118182, 4094475046, 1427638162]
+  expect fingerprints(20_270_109) == [3934449592, 1464295144, 1833437372]
+  expect fingerprint(Puzzle(:glow, 20_270_110)) == 889173825
+  expect fingerprint(Puzzle(:glow, 4_294_967_295)) == 1810385807
+  expect Puzzle(:glow, 4_294_967_295).names[leader] == "Basil"
+  expect Puzzle(:abyss, 999_999).names[leader] == "Kiwa"
 }

@@ -95,3 +95,15 @@ test "the next colony begins paused at tick 0 and in view, with nothing left of 
   expect tab.bounding_box(css(".crabs")).y >= -1.0
   expect tab.texts(css(".marker")).all(name => helpers.color_by(tab, name, 0.0, 6.0).a == 255)
 }
+
+test "Expedition 20270109 has the answers that it always had" {
+  set_time_limit(240s)
+  tab = open_expedition("/?expedition=20270109")
+  play(tab, "Pip", ["Pip", "Pip", "Sid", "Moss", "Edie"])
+  go_on(tab, 100)
+  play(tab, "Olaf", ["Olaf", "Moss", "Echo", "Brine", "Edie"])
+  go_on(tab, 100)
+  play(tab, "Cleo", ["Cleo", "Ida", "Vera", "Echo", "Alvin"])
+  go_on(tab, 100)
+  expect tab.texts(css(".score")) == ["360 points"]
+}
