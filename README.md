@@ -34,6 +34,7 @@ Before the reveal, a neighbor's row in the traces gives its gap: the ticks betwe
 - An address with no colony opens the round of your latest saved move. It deals a fresh colony if there's no such round, if that's revealed, if you left it by "Leave", or if the address names another dive. A round that you left still opens by its link, and another move makes it the latest again.
 - A colony that's kept is never dealt.
 - A kept round that's damaged, or breaks a rule, opens unplayed. Other rounds and the best scores stay.
+- What an earlier version of the page kept of a colony that's since been mended, or of an expedition that has one, counts as damaged. The two versions can't read each other's moves there, so a move is never scored against another puzzle.
 - The page never drops a round, so the only limit is the browser's storage. A round takes about 100 characters, and the usual 5 MB holds over 20,000.
 - If a move can't be saved, you can still play the round out, and the browser asks before you leave it unfinished, though a phone's may not. Unsaved moves are saved with the next one that can be. Before the reveal, they give way to any that another tab saves.
 - The browser has no lock on its storage, and writes it to disk a little late. So of two tabs' moves within a few milliseconds one may be lost, and a crash of the whole browser can lose the last minute's.
@@ -43,6 +44,8 @@ Before the reveal, a neighbor's row in the traces gives its gap: the ticks betwe
 An expedition is a daily challenge in which looking costs something. `?expedition=N` is Glow N, Gloom N and Abyss N, in that order, each with its usual lamps, questions, reveal and total. N is any colony number, and outranks a dive or a colony in the address. A bad N is ignored. The header's "Expedition" opens today's, whose number is your local date, as in 20270108. That button shows as on whenever any expedition is open, including at its summary and on the page that says it can't begin.
 
 **Nothing can stop you studying a colony by its ordinary link beforehand.** Looking leaves nothing in the browser, so an expedition's score is on your honor.
+
+From 20270110 up, one colony tells you nothing about another's leader, links or delays. **An expedition with a smaller number still has a flaw:** its three leaders are the same share of the way through their colonies, row by row, so Glow's reveal gives away the other two. Every Glow and every smaller number is as it always was, to keep its links and kept moves. Gloom and Abyss from 20270110 up are *mended*, and aren't the puzzles that earlier versions of the page gave.
 
 Air and film:
 
@@ -80,7 +83,7 @@ The rules below are **proved** of the code that works them out, unless it panics
 
 - That the page hands that code the right move, and draws and saves its answers faithfully.
 - That a tab applies each move and breath to the expedition that it has open, and shows that expedition's own film and score.
-- That a dive and a number still give the same puzzle in a later version of the page, so that kept moves and links mean what they did.
+- That a dive and a number still give the same puzzle in a later version of the page, so that kept moves and links mean what they did. The tests pin five numbers' puzzles, on both sides of 20270110, and open what an earlier version kept.
 
 The colony:
 
@@ -89,6 +92,7 @@ The colony:
 - Every delay is a positive whole number of ticks, within its dive's range.
 - A crab's lag behind the leader is the sum of the delays along its chain, and is shorter than the dance.
 - There's a name for every crab.
+- From 20270110 up, the number that seeds its random choices is one that no other colony has. That this makes the colonies unrelated is only tested.
 
 The dances, in every puzzle:
 
@@ -139,6 +143,7 @@ These are **only tested**:
 - The puzzle is fair. A solver that sees only the dances and the spots finds every link and delay by the clue that the page gives, in each dive's first 200 puzzles and for generated seeds. Playing by that clue scores 100.
 - Ten breaths are enough. A solver that sees only ticks 0 to 110 and the spots finds the leader and every link, by the colors and rings that the questions show. The tests try each day of January 2027 and generated numbers, and it was run once on 100,000 expeditions.
 - The leader can be anywhere, its rhythm changes twelve times a minute, no copy is perfect, a follower's hiccup moves its claws, and no two crabs share a name.
+- From 20270110 up, knowing one colony doesn't help to guess another. The tests count to the leaders of 3,000 numbers, and look for a correlation between any of eight traits, across the dives of one number and of the next.
 - The order of the questions.
 - In an ordinary round, every lit neighbor of a lit crab has a gap, since the dance has changes to count from. The tests count the gaps from the dances alone, in generated colonies and after each breath of generated expeditions.
 - A gap's words, including which way is "ahead", the rows that it's on, and that it fits. That's measured at three window sizes, in one font, with gaps of two digits. There's no room for three, but the longest gap in each dive's first 200,000 colonies is 47.
@@ -152,7 +157,7 @@ These are **only tested**:
 
 ## The code
 
-In site/src, rules/ has the colony, the dance, its film, the gaps, the score, and the moves of a round and of an expedition, with no vars or views. state/ has the vars and the storage, paint/ draws on the canvases and places the names, and views/ has the markup. The painters take a dance only as a clip of its film, which keeps unfilmed ticks off the canvases. A kept round or expedition holds only its moves, so a dive and a number must always give the same puzzle.
+In site/src, rules/ has the colony, the dance, its film, the gaps, the score, and the moves of a round and of an expedition, with no vars or views. state/ has the vars and the storage, paint/ draws on the canvases and places the names, and views/ has the markup. The painters take a dance only as a clip of its film, which keeps unfilmed ticks off the canvases. A kept round or expedition holds only its moves, so a dive and a number must keep giving the same puzzle. A puzzle that has to change needs a new key for its moves, as the mended ones have in state/kept.stet.
 
 The page uses Stet's look, icons, dialog, tabs, toasts, tooltips, shortcuts and data table. It leaves out three parts that might have fitted:
 

@@ -9,8 +9,8 @@ pub const ember = rgb(255, 140, 60)
 
 const horizon = 125.0
 
-pub fn paint(pen: Pen, vent: Point, seed: u32) {
-  var rng = random.stream(seed, 2)
+pub fn paint(pen: Pen, vent: Point, source: Int) {
+  var rng = random.stream(source, 2)
   paint_water(pen)
   paint_ridge(pen, horizon - 28.0, "#071622", edit rng)
   paint_ridge(pen, horizon, "#09141d", edit rng)

@@ -34,7 +34,7 @@ pub fn Layout.toward(self, other: Layout, share: F64) -> Layout {
 }
 
 pub fn on_seafloor(shown: Puzzle) -> Layout {
-  var rng = random.stream(shown.seed, 1)
+  var rng = random.stream(shown.source(), 1)
   grid = Grid.fitting(shown)
   places = shown.colony.crabs.map(crab => {
     offset = Point { x: rng.float() - 0.5, y: rng.float() - 0.5 } * (2.0 * stray * grid.spacing)

@@ -14,6 +14,24 @@ const roll_call = """
 
 const crab_names: List<Text> = roll_call.words().list().map(name => Text(name))
 
+const first_mended_seed = 20_270_110
+
+// The first pages drew a number's three dives from one source, so each gave the others away. The
+// colonies that aren't mended still do that, to keep their links and their kept moves.
+pub fn is_mended(dive: Dive, seed: u32) -> Bool { dive != :glow and seed >= first_mended_seed }
+
+// Every random choice about a colony is drawn from this.
+fn source_of(dive: Dive, seed: u32) -> Int {
+  claim if dive == :glow or seed < 20_270_110 { result == seed }
+
+  if is_mended(dive, seed) { (Int(dive) << 32) + seed } else { seed }
+}
+
+pub proof fn shares_no_source(dive: Dive, seed: u32, other_dive: Dive, other_seed: u32) {
+  require seed >= 20_270_110 and (dive, seed) != (other_dive, other_seed)
+  claim source_of(dive, seed) != source_of(other_dive, other_seed)
+}
+
 pub type Puzzle {
   pub readonly dive: Dive,
   pub readonly seed: u32,
@@ -37,7 +55,7 @@ pub type Puzzle {
 pub fn Puzzle.new(dive: Dive, seed: u32) -> Puzzle {
   claim result.dive == dive and result.seed == seed
 
-  var rng = random.new(seed)
+  var rng = random.new(source_of(dive, seed))
   grown = dive.grow_colony(edit rng)
   first_hiccup = rng.below(recording.hiccup_period)
   dances = recording.record(grown, first_hiccup, edit rng)
@@ -45,6 +63,8 @@ pub fn Puzzle.new(dive: Dive, seed: u32) -> Puzzle {
   to_ask = shuffled_followers(grown, edit rng)
   Puzzle { dive, seed, colony: grown, dances, first_hiccup, names, to_ask }
 }
+
+pub fn Puzzle.source(self) -> Int { source_of(@dive, @seed) }
 
 fn shuffled_followers(crabs: Colony, edit rng: Rng) -> List<CrabId> {
   claim result.size == crabs.size() - 1 and result.all_distinct(crab => crab)

@@ -109,3 +109,9 @@ test "every Glow, and every number below 20270110, gives the puzzle that it alwa
   expect Puzzle(:glow, 4_294_967_295).names[leader] == "Basil"
   expect Puzzle(:abyss, 999_999).names[leader] == "Kiwa"
 }
+
+// If these ever change, their moves need new keys in state/kept.stet.
+test "the mended Gloom and Abyss stay as they are too" {
+  expect fingerprints(20_270_110)[1..] == [3278637769, 1227703299]
+  expect fingerprints(4_294_967_295)[1..] == [502965386, 3960512313]
+}

@@ -15,8 +15,23 @@ pub const expedition_prefix = "expedition/"
 // Under this is the key of the round or expedition that had the latest move.
 const latest_key = "latest"
 
-fn key_for(level: Dive, seed: u32) -> Text { "{round_prefix}{level.name}/{seed}" }
-fn expedition_key(number: u32) -> Text { "{expedition_prefix}{number}" }
+// Moves in a mended colony have a key that ends with this. An earlier page has another puzzle for
+// that number, and may still be open in a tab, so neither page may read the other's moves.
+const mended_suffix = "/mended"
+
+fn key_ending(levels: [Dive], seed: u32) -> Text {
+  if levels.any(level => puzzle.is_mended(level, seed)) {
+    "{seed}{mended_suffix}"
+  } else {
+    "{seed}"
+  }
+}
+
+fn key_for(level: Dive, seed: u32) -> Text {
+  "{round_prefix}{level.name}/{key_ending([level], seed)}"
+}
+
+fn expedition_key(number: u32) -> Text { "{expedition_prefix}{key_ending(Dive.all, number)}" }
 
 fn key_of(opened: Outing) -> Text {
   match opened {
@@ -71,6 +86,11 @@ pub fn save(opened: Outing) -> Bool {
 
 pub fn latest() -> Outing? {
   key = try Storage.get(:local, latest_key)
+  found = try load_named(key.strip_suffix(mended_suffix) else key)
+  if key_of(found) == key { found } else { none }
+}
+
+fn load_named(key: Str) -> Outing? {
   number = key.strip_prefix(expedition_prefix) else return :ordinary(try load(try puzzle_at(key)))
   outing.resume(try load_expedition(Expedition(try u32.of(try number.to_int()))))
 }

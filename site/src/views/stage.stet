@@ -74,7 +74,7 @@ view Picture(scale: F64) {
 
 fn paint_seabed(canvas: HTMLCanvasElement, scale: F64) {
   pen = brush.pen_for(canvas, layout.width, layout.height, scale) else return
-  seabed.paint(pen, layout.vent(game.shown), game.shown.seed)
+  seabed.paint(pen, layout.vent(game.shown), game.shown.source())
 }
 
 fn animate(canvas: HTMLCanvasElement, scale: F64) {
