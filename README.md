@@ -58,7 +58,7 @@ Air and film:
 The score:
 
 - At each reveal, "Go on" leads to the next colony, and after Abyss to the summary. The link button there copies the expedition's link, since a move by the colony's own would bar a friend from the expedition.
-- The score is the three totals, plus 2 for each breath left. "Copy my result" copies it with the expedition's link, and names no crab. "Another expedition" deals a number with nothing kept.
+- The score is the three totals, plus 2 for each breath left. "Copy my result" copies it with the expedition's link, and names no crab. "Another expedition" deals a number with nothing kept, from 100000000 up, so it's mended and isn't a date.
 - Each total counts for its dive's best at its reveal, and the score counts for your best expedition at the third.
 
 Keeping it:

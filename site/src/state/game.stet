@@ -65,14 +65,14 @@ pub live query = "?dive={@shown.dive.name}&colony={@shown.seed}"
 live place = (@query, @outing.stop())
 
 pub fn start(level: Dive) {
-  leave_for(opening.of_colony(level, opening.fresh_seed([level])))
+  leave_for(opening.of_colony(level, opening.fresh_colony(level)))
 
   // This keeps a reload from going back to the colony that a link named.
   router.replace("?dive={level.name}")
 }
 
 pub fn start_expedition(number: u32) { leave_for(opening.of_expedition(number)) }
-pub fn deal_expedition() { start_expedition(opening.fresh_seed(Dive.all)) }
+pub fn deal_expedition() { start_expedition(opening.fresh_expedition()) }
 
 fn leave_for(next: Outing) {
   if @outing.is_under_way() { kept.leave(@outing) }

@@ -7,7 +7,10 @@ import ../rules/puzzle { Puzzle }
 import ../rules/round { Round }
 import ./kept
 
-const seed_count = 1_000_000
+const last_dealt_colony = 999_999
+
+// From here up, an expedition's colonies are mended, and its number isn't a date.
+const first_dealt_expedition = 100_000_000
 
 // A link can name an expedition, or else a dive and a colony, as in ?dive=gloom&colony=7. One with
 // no number goes back to where the latest move was made, if it can.
@@ -21,15 +24,21 @@ pub fn in_address() -> Outing {
   }
 
   level = named else :glow
-  of_colony(level, seed else fresh_seed([level]))
+  of_colony(level, seed else fresh_colony(level))
 }
 
 fn number_in_address(name: Str) -> u32? { u32.of(try router.query(name)?.to_int()) }
 
+pub fn fresh_colony(level: Dive) -> u32 { fresh_seed([level], 0, last_dealt_colony) }
+
+pub fn fresh_expedition() -> u32 {
+  fresh_seed(Dive.all, first_dealt_expedition, u32.max_value())
+}
+
 // The browser has room for only a small share of the seeds, so this soon finds one.
-pub fn fresh_seed(levels: [Dive]) -> u32 {
+fn fresh_seed(levels: [Dive], first: u32, last: u32) -> u32 {
   loop {
-    seed = u32(Random.below(seed_count))
+    seed = u32(first + Random.below(Int(last) - first + 1))
     if not levels.any(level => kept.has(level, seed)) { return seed }
   }
 }

@@ -227,14 +227,19 @@ test "an expedition's colonies are never dealt" {
   expect tab.address().ends_with("=359800") == not is_kept
 }
 
-// Here it's 600600.
+// Here it's 1308600600.
 test "Another expedition deals a number with nothing kept" {
   set_time_limit(120s)
-  key = each("expedition/8", "round/abyss/600600", "expedition/600600")
+  key = each(
+    "expedition/8",
+    "round/glow/1308600600",
+    "round/abyss/1308600600/mended",
+    "expedition/1308600600/mended",
+  )
   tab = test_tabs.open_blank_tab()
   for stored in ["round/gloom/7", key] { tab.store(:local, stored, one_lamp) }
   tab.visit("/?expedition=7")
   tab.click("Another expedition")
   expect tab.texts(css(".breaths")) == ["30 breaths left"]
-  expect (tab.address() == "/?expedition=600600") == (key == "expedition/8")
+  expect (tab.address() == "/?expedition=1308600600") == (key == "expedition/8")
 }

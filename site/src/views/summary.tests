@@ -96,7 +96,7 @@ test "the next colony begins paused at tick 0 and in view, with nothing left of 
   expect tab.texts(css(".marker")).all(name => helpers.color_by(tab, name, 0.0, 6.0).a == 255)
 }
 
-test "Expedition 20270109 has the answers that it always had" {
+test "Expedition 20270109 has the answers that it always had, and leads on to a mended one" {
   set_time_limit(240s)
   tab = open_expedition("/?expedition=20270109")
   play(tab, "Pip", ["Pip", "Pip", "Sid", "Moss", "Edie"])
@@ -106,4 +106,7 @@ test "Expedition 20270109 has the answers that it always had" {
   play(tab, "Cleo", ["Cleo", "Ida", "Vera", "Echo", "Alvin"])
   go_on(tab, 100)
   expect tab.texts(css(".score")) == ["360 points"]
+  tab.click("Another expedition")
+  expect tab.address().strip_prefix("/?expedition=")?.to_int() is some(number)
+    and number >= 100_000_000
 }
