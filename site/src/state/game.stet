@@ -21,6 +21,19 @@ var picked: CrabId? = opening_pick(@current)
 // The moves when this tab last loaded or saved them. Any since then couldn't be saved.
 var kept_moves = kept.text_of(@outing)
 
+// However a reveal comes to be open, the best scores are at least what it earned.
+tested claim @are_bests_up_to_date
+
+live are_bests_up_to_date = match @outing {
+  :ordinary(played) => is_counted(played)
+  :expedition(trip, _) => trip.legs.all(leg => is_counted(leg.round))
+    and (records.best_expedition() else 0) >= (trip.score() else 0)
+}
+
+fn is_counted(played: Round) -> Bool {
+  (records.best(played.puzzle.dive) else 0) >= (played.total() else 0)
+}
+
 pub live shown = @current.puzzle
 pub live film = @outing.film()
 pub live is_revealed = @current.phase is :revealed(_)

@@ -35,3 +35,76 @@ test "so has an expedition's reveal that was kept by a later move" {
   expect_air(tab, "Gloom", 29, 20)
   expect bests(tab) == ["Glow 50"]
 }
+
+const accusation =
+  `{"lamps":[],"accused":0,"answers":[null,null,null,null,null],"is_revealed":false}`
+
+// The leader is accused and nothing is answered, for 50 in any colony.
+fn revealed_round() -> Text { accusation.replace("false", "true") }
+
+// The first few colonies are revealed, and a breath has been spent in each of the three.
+fn expedition_after(reveals: Int) -> Text {
+  legs = List.filled_by(3, index => {
+    moves = if index < reveals { revealed_round() } else { Text(accusation) }
+    if index <= reveals {
+      `{"breaths":1,"moves":` + moves + "}"
+    } else {
+      Text(`{"breaths":0,"moves":{"lamps":[],"answers":[],"is_revealed":false}}`)
+    }
+  })
+
+  `{"glow":` + legs[0] + `,"gloom":` + legs[1] + `,"abyss":` + legs[2] + "}"
+}
+
+// A test's today is 1 March 2027.
+const todays_key = "expedition/20270301/mended"
+
+type Way = by_link | by_colony_link | by_button | by_another_tab
+
+// Gloom's best was 80 already, and each of these reveals is worth 50.
+test "however an expedition is reopened, its reveals count at once, and are saved if there's room" {
+  set_time_limit(120s)
+  (way, reveals, counted) = each(
+    (Way.by_link, 3, "Glow 50, Gloom 80, Abyss 50, Expedition 204"),
+    (:by_colony_link, 2, "Glow 50, Gloom 80"),
+    (:by_button, 3, "Glow 50, Gloom 80, Abyss 50, Expedition 204"),
+    (:by_another_tab, 1, "Glow 50, Gloom 80"),
+    (:by_link, 0, "Gloom 80"),
+  )
+  is_full = each(false, true)
+  tab = open_expedition(if way == :by_another_tab { "/?expedition=20270301" } else { "/" })
+  tab.store(:local, "records", `{"best":{"gloom":80}}`)
+  tab.store(:local, todays_key, expedition_after(reveals), is_heard: false)
+  tab.set_storage_full(is_full)
+  match way {
+    :by_link => tab.visit("/?expedition=20270301")
+    :by_colony_link => tab.visit("/?dive=abyss&colony=20270301")
+    :by_button => tab.click("Expedition")
+    :by_another_tab => tab.store(:local, "round/glow/8", accusation)
+  }
+
+  expect bests(tab).join(", ") == counted
+  tab.visit("/?dive=gloom&colony=8")
+  expect bests(tab).join(", ") == if is_full { "Gloom 80" } else { counted }
+}
+
+test "a best that had no room is saved on reopening in that tab, beside any from another tab" {
+  set_time_limit(120s)
+  (other_bests, counted) = each(
+    (`{"best":{}}`, "Glow 50"),
+    (`{"best":{"glow":30,"abyss":70}}`, "Glow 50, Abyss 70"),
+    (`{"best":{"glow":90}}`, "Glow 90"),
+  )
+  tab = test_tabs.open_blank_tab()
+  tab.store(:local, "records", `{"best":{}}`)
+  tab.store(:local, todays_key, expedition_after(1))
+  tab.set_storage_full(true)
+  tab.visit("/?expedition=20270301")
+  for button in ["New colony", "Leave"] { tab.click(button) }
+  tab.set_storage_full(false)
+  tab.store(:local, "records", other_bests)
+  tab.click("Expedition")
+  expect bests(tab).join(", ") == counted
+  tab.visit("/?dive=gloom&colony=8")
+  expect bests(tab).join(", ") == counted
+}
