@@ -37,6 +37,7 @@ Before the reveal, a neighbor's row in the traces gives its gap: the ticks betwe
 - What an earlier version of the page kept of a colony that's since been mended, or of an expedition that has one, counts as damaged. The two versions can't read each other's moves there, so a move is never scored against another puzzle.
 - The page never drops a round, so the only limit is the browser's storage. A round takes about 100 characters, and the usual 5 MB holds over 20,000.
 - If a move can't be saved, you can still play the round out, and the browser asks before you leave it unfinished, though a phone's may not. Unsaved moves are saved with the next one that can be. Before the reveal, they give way to any that another tab saves.
+- A kept reveal counts for the best scores whenever it's opened, and so do all of an expedition's reveals and its score. So a best that had no room shows again when you reopen that round or expedition, and is saved then if there's room.
 - The browser has no lock on its storage, and writes it to disk a little late. So of two tabs' moves within a few milliseconds one may be lost, and a crash of the whole browser can lose the last minute's.
 
 ## Expeditions
@@ -127,6 +128,11 @@ An expedition:
 - It can be written as text and reopened as that same expedition, with the same air and score.
 - Its kept moves are accepted just when all three rounds are legal, come in order, and spend no more than 30 breaths.
 
+The best scores:
+
+- A round or an expedition earns just its revealed colonies' totals, each for its own dive, and a finished expedition's score.
+- Merging two lists of bests loses none, lowers none and makes none up.
+
 A gap:
 
 - It's exact: the two crabs take up every rhythm just that many ticks apart. It's the difference between their lags, whoever copies whom.
@@ -150,6 +156,7 @@ These are **only tested**:
 - All that the page does and shows. The page tests play a known colony, and read back its scores and lists, and the pixels of its crabs, lamps, traces and arrows. That includes where Play stops, and that no bubble, ribbon, guide or ring comes from before tick 0.
 - The delays that are painted on the arrows and the traces, which the tests read back by the shapes of their digits. They're on the picture's front layer, and clear of each other in generated colonies, including very bushy ones.
 - Saving each move, sharing it between tabs, choosing which round to open, and the best scores. Two tabs take turns at drawn rounds, with a break after every move, beside a round that has none. They do the same with two expeditions, beside a plain tally of the air.
+- That the bests are at least the totals and the score of whatever is open. That's checked after every event in every page test.
 - That a colony belongs to its round or its expedition and never both, and that a tab which slept or couldn't save gives no kept breath back.
 - Where the names and flags go, and that a flag always finds a clear place, as every name does during the questions, in generated colonies and in the browser's own layout. It's proved only that a name keeps off the circles that it's told to, and not that those are where the shells, heads and delays are.
 - That no style hides a delay or a shell, and that a name which was left off shows for the pointer and the focus. test/in_sight.py looks at screenshots of one colony on a phone.
@@ -157,7 +164,7 @@ These are **only tested**:
 
 ## The code
 
-In site/src, rules/ has the colony, the dance, its film, the gaps, the score, and the moves of a round and of an expedition, with no vars or views. state/ has the vars and the storage, paint/ draws on the canvases and places the names, and views/ has the markup. The painters take a dance only as a clip of its film, which keeps unfilmed ticks off the canvases. A kept round or expedition holds only its moves, so a dive and a number must keep giving the same puzzle. A puzzle that has to change needs a new key for its moves, as the mended ones have in state/kept.stet.
+In site/src, rules/ has the colony, the dance, its film, the gaps, the score, the bests, and the moves of a round and of an expedition, with no vars or views. state/ has the vars and the storage, paint/ draws on the canvases and places the names, and views/ has the markup. The painters take a dance only as a clip of its film, which keeps unfilmed ticks off the canvases. A kept round or expedition holds only its moves, so a dive and a number must keep giving the same puzzle. A puzzle that has to change needs a new key for its moves, as the mended ones have in state/kept.stet.
 
 The page uses Stet's look, icons, dialog, tabs, toasts, tooltips, shortcuts and data table. It leaves out three parts that might have fitted:
 

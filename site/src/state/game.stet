@@ -106,9 +106,13 @@ task name_colony {
   router.replace("?dive={@shown.dive.name}&colony={@shown.seed}")
 }
 
+// There may have been no room for a reveal's best when it was made.
+task count_first_outing { records.count(@outing) }
+
 fn move_on_to(next: Outing) {
   (last_place, last_phase) = (copy @place, copy @current.phase)
   @outing = next
+  records.count(@outing)
   if @place != last_place or @current.phase != last_phase {
     @question_index = opening_question(@current)
     @picked = opening_pick(@current)
@@ -124,10 +128,10 @@ live other_expeditions = storage.watch(kept.expedition_prefix, on.outside_change
 // Takes in the moves that another tab has made.
 fn catch_up() {
   newest = opening.newest(@outing) else return
+  records.count(newest)
   if not @outing.gives_way_to(newest, kept.text_of(newest) != @kept_moves) { return }
   @kept_moves = kept.text_of(newest)
   move_on_to(newest)
-  records.read_again()
 }
 
 fn keep(next: Outing) {
@@ -149,8 +153,6 @@ fn play(move: fn(edit Round)) {
   var next = copy @outing
   next.record(played)
   keep(next)
-  if played.total() is some(total) { records.add(@shown.dive, total) }
-  if next.score() is some(points) { records.add_expedition(points) }
 }
 
 pub fn film_more() {

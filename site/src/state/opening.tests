@@ -201,7 +201,8 @@ test "a tab that slept through the expedition's first move can't begin a round" 
   tab.store(:local, "expedition/7", kept_expedition, is_heard: false)
   helpers.accuse(tab, "Brine")
   expect_air(tab, "Gloom", 20, 70)
-  expect tab.stored_keys(:local) == ["expedition/7"] and tab.count(css(".flag")) == 0
+  expect tab.stored_keys(:local) == ["expedition/7", "records"] and tab.count(css(".flag")) == 0
+  expect tab.stored(:local, "records") == `{"best":{"glow":70}}`
 }
 
 test "a damaged round bars no expedition, and a damaged expedition takes no colony" {

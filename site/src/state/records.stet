@@ -1,24 +1,33 @@
 // The best score in each dive and of any expedition, which the browser keeps.
 import json { Json }
 import storage
+import ../rules/bests
 import ../rules/dive { Dive }
+import ../rules/outing { Outing }
 
-const expedition_key = "expedition"
+const storage_key = "records"
 
-// The scores are kept under the dives' names, and that key.
 data Records { best: Map<Text, Int> = Map() }
 Records is Json
 
-live saved = storage.slot("records", Records {})
+live saved = storage.slot(storage_key, Records {})
 
 pub fn best(level: Dive) -> Int? { @saved.value.best.get(level.name) }
-pub fn best_expedition() -> Int? { @saved.value.best.get(expedition_key) }
+pub fn best_expedition() -> Int? { @saved.value.best.get(bests.expedition_key) }
 
-pub fn read_again() { @saved.read_again() }
+// Counts every reveal in a round or an expedition, and saves any best that the browser lacks.
+pub fn count(opened: Outing) {
+  @saved.read_again()
+  earned = bests.of(opened)
+  if earned.is_empty() { return }
 
-pub fn add(level: Dive, total: Int) { raise(level.name, total) }
-pub fn add_expedition(score: Int) { raise(expedition_key, score) }
+  // After a failed save, the slot neither hears another tab's bests nor will `change` them. So its
+  // own are merged with those in storage.
+  stored = in_storage() else Records {}
+  merged = bests.higher(bests.higher(stored.best, @saved.value.best), earned)
+  if merged != stored.best or @saved.has_failed { @saved.set(Records { best: merged }) }
+}
 
-fn raise(key: Str, score: Int) {
-  @saved.change(it => it.best[key] = max(it.best.get(key) else 0, score))
+fn in_storage() -> Records? {
+  json.try_decode<Records>(try Storage.get(:local, storage_key))
 }

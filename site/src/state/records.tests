@@ -108,3 +108,15 @@ test "a best that had no room is saved on reopening in that tab, beside any from
   tab.visit("/?dive=gloom&colony=8")
   expect bests(tab).join(", ") == counted
 }
+
+test "the notice that a best wasn't saved stays dismissed, though each move tries again" {
+  set_time_limit(120s)
+  notice = "Your changes couldn't be saved on this device."
+  tab = open_expedition()
+  tab.set_storage_full(true)
+  give_up(tab, "Lint")
+  expect tab.screen().contains(notice)
+  for button in ["Dismiss", "Go on"] { tab.click(button) }
+  breathe(tab, 1)
+  expect not tab.screen().contains(notice)
+}
