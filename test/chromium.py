@@ -1,0 +1,119 @@
+"""Drives the built site in Chromium, for what a page test can't do to the browser."""
+import contextlib
+import functools
+import http.server
+import json
+import os
+import select
+import shutil
+import subprocess
+import tempfile
+import threading
+import time
+
+PATIENCE = 30
+
+
+class QuietFiles(http.server.SimpleHTTPRequestHandler):
+    def log_message(self, *_):
+        pass
+
+
+@contextlib.contextmanager
+def open_tab(*flags):
+    """A tab in a browser that has kept nothing, and is started with these flags."""
+    files = functools.partial(QuietFiles, directory=os.environ["SITE"])
+    server = http.server.ThreadingHTTPServer(("127.0.0.1", 0), files)
+    threading.Thread(target=server.serve_forever, daemon=True).start()
+    program = os.environ.get("CHROME") or os.environ.get("CHROME_PATH") or shutil.which("chromium")
+    with tempfile.TemporaryDirectory(ignore_cleanup_errors=True) as profile:
+        # DevTools reads from descriptor 3 and writes to 4. As root, Chromium has no sandbox.
+        command = ["sh", "-c", 'exec "$@" 3<&0 4>&1 >/dev/null 2>&1', "sh", program, "--headless",
+                   "--remote-debugging-pipe", f"--user-data-dir={profile}", *flags]
+        if os.geteuid() == 0:
+            command.append("--no-sandbox")
+        with subprocess.Popen(command, stdin=subprocess.PIPE, stdout=subprocess.PIPE) as browser:
+            try:
+                yield Tab(browser, f"http://127.0.0.1:{server.server_port}")
+            finally:
+                browser.terminate()
+
+
+def wait_until(condition, what):
+    deadline = time.monotonic() + PATIENCE
+    while not condition():
+        assert time.monotonic() < deadline, f"it never came true that {what}"
+        time.sleep(0.1)
+
+
+class Tab:
+    def __init__(self, browser, site):
+        self.browser, self.site = browser, site
+        self.unread, self.last_id, self.session = b"", 0, None
+        target = self.call("Target.createTarget", url="about:blank")
+        self.session = self.call("Target.attachToTarget", flatten=True, **target)["sessionId"]
+        self.call("Emulation.setDeviceMetricsOverride",
+                  width=1280, height=800, deviceScaleFactor=1, mobile=False)
+        self.set_media()
+
+    def call(self, method, **params):
+        self.last_id += 1
+        request = {"id": self.last_id, "method": method, "params": params}
+        if self.session and not method.startswith("Browser."):
+            request["sessionId"] = self.session
+        self.browser.stdin.write(json.dumps(request).encode() + b"\0")
+        self.browser.stdin.flush()
+        while (reply := self.next_message()).get("id") != self.last_id:
+            pass
+        assert "error" not in reply, f"{method}: {reply['error']}"
+        return reply["result"]
+
+    def next_message(self):
+        while b"\0" not in self.unread:
+            assert select.select([self.browser.stdout], [], [], PATIENCE)[0], "Chromium hangs"
+            more = os.read(self.browser.stdout.fileno(), 1 << 20)
+            assert more, "Chromium has gone"
+            self.unread += more
+        message, self.unread = self.unread.split(b"\0", 1)
+        return json.loads(message)
+
+    def run(self, script):
+        reply = self.call("Runtime.evaluate", expression=script, awaitPromise=True, returnByValue=True)
+        assert "exceptionDetails" not in reply, f"{script}: {reply['result'].get('description')}"
+        return reply["result"].get("value")
+
+    def set_media(self, **features):
+        """Motion is always reduced, so that a colony opens paused and a reveal is drawn at once."""
+        features["prefers_reduced_motion"] = "reduce"
+        named = [{"name": name.replace("_", "-"), "value": value} for name, value in features.items()]
+        self.call("Emulation.setEmulatedMedia", features=named)
+
+    def visit(self, address):
+        self.call("Page.navigate", url=self.site + address)
+        wait_until(lambda: self.texts(".marker"), "the crabs are there")
+
+    def texts(self, selector):
+        return self.run(f"[...document.querySelectorAll({selector!r})].map(it => it.textContent)")
+
+    def click(self, *labels):
+        """Presses the first button with each label in turn. For a name, that's the crab."""
+        for label in labels:
+            press = f"""{{
+                const button = [...document.querySelectorAll("button:enabled")]
+                    .find(it => (it.ariaLabel ?? it.textContent).trim() == {label!r})
+                button?.click()
+                button != null
+            }}"""
+            wait_until(lambda: self.run(press), f"there's a button for {label}")
+            self.next_frames()
+
+    def go_to_tick(self, tick):
+        self.run(f"""{{
+            const slider = document.querySelector("[aria-label=Tick]")
+            slider.value = {tick}
+            slider.dispatchEvent(new Event("input", {{ bubbles: true }}))
+        }}""")
+        self.next_frames()
+
+    def next_frames(self):
+        self.run("new Promise(done => requestAnimationFrame(() => requestAnimationFrame(done)))")
