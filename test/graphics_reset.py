@@ -50,5 +50,27 @@ def watch_a_colony(tab):
     assert tab.run(READ_CANVASES) == paused
 
 
+def play_an_expedition(tab):
+    """Between them, these steps have every canvas, and all that's painted on one."""
+    tab.visit("/?expedition=7")
+    tab.click(*["Film a second more"] * 3)
+    wait_until(lambda: tab.texts(".clock") == ["tick 40"], "the film has played")
+    for _ in range(2):
+        expect_survives_a_reset(tab, "the film")
+    assert tab.texts(".breaths") == ["27 breaths left"]
+    assert tab.run("document.querySelector('[aria-label=Tick]').max") == "40"
+
+    for step, buttons in [
+        ("a question", ["Olaf", "Accuse Olaf", "Rita"]),
+        ("the reveal", ["Question 5", "Reveal", "Reveal anyway", "Kiwa"]),
+        ("the family tree", ["Family tree", "Points"]),
+        ("a lamp in the dark", ["Go on", "Coco", "Put a lamp here (3 left)"]),
+    ]:
+        tab.click(*buttons)
+        expect_survives_a_reset(tab, step)
+
+
 with open_tab(*GPU_FLAGS) as tab:
     watch_a_colony(tab)
+with open_tab(*GPU_FLAGS) as tab:
+    play_an_expedition(tab)
