@@ -8,7 +8,7 @@ Dozens of yeti crabs wave their claws around a seafloor vent. One improvises, an
 
 There are three dives. Glow has 24 crabs, whose fur takes each rhythm's color. Gloom has 36 in the dark, with three lamps, and Abyss has 48 quick ones, with one lamp. A crab in the dark is dim, but its claws and bubbles can still be followed, and each lamp hangs over the crab that it was put by. Press `?` for the keys. The browser keeps your rounds, and your best score in each dive. At the end you can copy a link that gives a friend the same colony. For a daily challenge, there are expeditions.
 
-It's written in Stet, whose pages are experimental, and has only been tried in Chromium. It needs Node 22.15 or later, the page tests need Chromium, and the script in test/ needs Python 3 too.
+It's written in Stet, whose pages are experimental, and has only been tried in Chromium. It needs Node 22.15 or later, the page tests need Chromium, and the scripts in test/ need Python 3 too.
 
     stet run --watch                  # serves it at http://127.0.0.1:8080
     stet prove --thorough             # proves the claims
@@ -77,6 +77,10 @@ Keeping it:
 During the questions, neither the accused's flag nor a name covers the head of a guess's arrow. One that would is moved to another place by its crab.
 
 In the reveal, once the crabs have settled, in both views and from 390 pixels wide, no name or flag covers a crab's shell, a delay, or the head of a wrong guess or of an arrow on the picked chain. The leader and the accused always have their flags, which shrink in a crowd. A name with no clear place by its crab is left off. It still shows while the pointer or the focus is on that crab, and may then cover anything but a delay. The Claws tab names the whole chain.
+
+## The browser's graphics
+
+If the browser's graphics are reset, the picture and the traces are drawn again as they were once it has restored them, with no reload, even while paused.
 
 ## The rules
 
@@ -160,6 +164,7 @@ These are **only tested**:
 - That a colony belongs to its round or its expedition and never both, and that a tab which slept or couldn't save gives no kept breath back.
 - Where the names and flags go, and that a flag always finds a clear place, as every name does during the questions, in generated colonies and in the browser's own layout. It's proved only that a name keeps off the circles that it's told to, and not that those are where the shells, heads and delays are.
 - That no style hides a delay or a shell, and that a name which was left off shows for the pointer and the focus. test/in_sight.py looks at screenshots of one colony on a phone.
+- That every canvas comes back after a reset. test/graphics_reset.py restarts a software GPU at each step of a round and of an expedition, and compares the pixels.
 - The tree's arrows and delays leave some of each wrong guess in sight, in generated colonies.
 
 ## The code

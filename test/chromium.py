@@ -52,8 +52,7 @@ class Tab:
         self.unread, self.last_id, self.session = b"", 0, None
         target = self.call("Target.createTarget", url="about:blank")
         self.session = self.call("Target.attachToTarget", flatten=True, **target)["sessionId"]
-        self.call("Emulation.setDeviceMetricsOverride",
-                  width=1280, height=800, deviceScaleFactor=1, mobile=False)
+        self.resize(1280, 800)
         self.set_media()
 
     def call(self, method, **params):
@@ -81,6 +80,10 @@ class Tab:
         reply = self.call("Runtime.evaluate", expression=script, awaitPromise=True, returnByValue=True)
         assert "exceptionDetails" not in reply, f"{script}: {reply['result'].get('description')}"
         return reply["result"].get("value")
+
+    def resize(self, width, height, pixel_ratio=1):
+        self.call("Emulation.setDeviceMetricsOverride",
+                  width=width, height=height, deviceScaleFactor=pixel_ratio, mobile=False)
 
     def set_media(self, **features):
         """Motion is always reduced, so that a colony opens paused and a reveal is drawn at once."""

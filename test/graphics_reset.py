@@ -70,7 +70,16 @@ def play_an_expedition(tab):
         expect_survives_a_reset(tab, step)
 
 
+def scroll_a_long_chain(tab):
+    tab.resize(1280, 600)
+    tab.click("Dune", "Accuse Dune", "Question 5", "Reveal", "Reveal anyway")
+    tab.run("document.querySelector('.details').scrollTop = 100")
+    expect_survives_a_reset(tab, "Dune's chain")
+    assert tab.run("document.querySelector('.details').scrollTop") == 100
+
+
 with open_tab(*GPU_FLAGS) as tab:
     watch_a_colony(tab)
+    scroll_a_long_chain(tab)
 with open_tab(*GPU_FLAGS) as tab:
     play_an_expedition(tab)

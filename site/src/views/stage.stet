@@ -7,6 +7,7 @@ import ../paint/seabed
 import ../paint/sprites { Sprites }
 import ../rules/layout
 import ../state/game
+import ../state/graphics
 import ../state/playback
 import ../state/finale
 import ./markers { Markers }
@@ -45,10 +46,14 @@ pub view Stage() {
   }
 
   <div class="stage" on.mount={follow_size(element)}>
-    if @scale is some(scale) { <Picture key="{game.query} {scale}" scale={scale}/> }
+    if @scale is some(scale) {
+      <Picture key="{game.query} {scale} {graphics.restorations}" scale={scale}/>
+    }
     if game.is_revealed { <TreeControls/> }
     <Markers key={game.query} arranged={finale.arranged} is_family_tree={finale.is_family_tree}/>
-    if game.is_revealed and @scale is some(scale) { <Delays key="{scale}" scale={scale}/> }
+    if game.is_revealed and @scale is some(scale) {
+      <Delays key="{scale} {graphics.restorations}" scale={scale}/>
+    }
   </div>
 }
 

@@ -4,6 +4,7 @@ import ../paint/brush
 import ../paint/traces { Chart }
 import ../rules/gap
 import ../state/game
+import ../state/graphics
 import ../state/playback
 
 pub view TraceList(chart: Chart, label: Str) {
@@ -35,10 +36,12 @@ pub view TraceList(chart: Chart, label: Str) {
         </button>
       }
     </div>
+    // A new canvas has its shape from the start, or the panel would lose its scroll position.
     <canvas
       class="ribbons"
       aria-hidden="true"
-      key={chart.rows.size}
+      style.aspect-ratio="{traces.width} / {chart.height()}"
+      key="{chart.rows.size} {graphics.restorations}"
       on.mount={await animate(element)}
     ></canvas>
   </div>
