@@ -1,4 +1,5 @@
 """Drives the built site in Chromium, for what a page test can't do to the browser."""
+import base64
 import contextlib
 import functools
 import http.server
@@ -46,10 +47,20 @@ def wait_until(condition, what):
         time.sleep(0.1)
 
 
+class Screenshot:
+    def __init__(self, width, pixel_ratio, pixels):
+        self.width, self.pixel_ratio, self.pixels = width, pixel_ratio, pixels
+
+    def colors_in(self, box):
+        left, top, right, bottom = (round(edge * self.pixel_ratio) for edge in box)
+        starts = (4 * (y * self.width + x) for y in range(top, bottom) for x in range(left, right))
+        return [self.pixels[start:start + 3] for start in starts]
+
+
 class Tab:
     def __init__(self, browser, site):
         self.browser, self.site = browser, site
-        self.unread, self.last_id, self.session = b"", 0, None
+        self.unread, self.last_id, self.session = bytearray(), 0, None
         target = self.call("Target.createTarget", url="about:blank")
         self.session = self.call("Target.attachToTarget", flatten=True, **target)["sessionId"]
         self.resize(1280, 800)
@@ -68,12 +79,12 @@ class Tab:
         return reply["result"]
 
     def next_message(self):
-        while b"\0" not in self.unread:
+        while (end := self.unread.find(0)) < 0:
             assert select.select([self.browser.stdout], [], [], PATIENCE)[0], "Chromium hangs"
             more = os.read(self.browser.stdout.fileno(), 1 << 20)
             assert more, "Chromium has gone"
             self.unread += more
-        message, self.unread = self.unread.split(b"\0", 1)
+        message, self.unread = self.unread[:end], self.unread[end + 1:]
         return json.loads(message)
 
     def run(self, script):
@@ -117,6 +128,22 @@ class Tab:
             slider.dispatchEvent(new Event("input", {{ bubbles: true }}))
         }}""")
         self.next_frames()
+
+    def boxes(self, selector):
+        """Each match's left, top, right and bottom."""
+        return self.run(f"""[...document.querySelectorAll({selector!r})]
+            .map(it => it.getBoundingClientRect()).map(it => [it.left, it.top, it.right, it.bottom])""")
+
+    def screenshot(self):
+        png = self.call("Page.captureScreenshot", optimizeForSpeed=True)["data"]
+        width, ratio, pixels = self.run(f"""(async () => {{
+            const image = await createImageBitmap(new Blob([Uint8Array.fromBase64("{png}")]))
+            const pen = new OffscreenCanvas(image.width, image.height).getContext("2d")
+            pen.drawImage(image, 0, 0)
+            const pixels = new Uint8Array(pen.getImageData(0, 0, image.width, image.height).data)
+            return [image.width, devicePixelRatio, pixels.toBase64()]
+        }})()""")
+        return Screenshot(width, ratio, base64.b64decode(pixels))
 
     def next_frames(self):
         self.run("new Promise(done => requestAnimationFrame(() => requestAnimationFrame(done)))")
