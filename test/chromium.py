@@ -135,6 +135,7 @@ class Tab:
             .map(it => it.getBoundingClientRect()).map(it => [it.left, it.top, it.right, it.bottom])""")
 
     def screenshot(self):
+        wait_until(lambda: self.run("document.getAnimations().length == 0"), "the styles are at rest")
         png = self.call("Page.captureScreenshot", optimizeForSpeed=True)["data"]
         width, ratio, pixels = self.run(f"""(async () => {{
             const image = await createImageBitmap(new Blob([Uint8Array.fromBase64("{png}")]))

@@ -1,5 +1,5 @@
 #!/usr/bin/env python3
-"""Checks what's in sight in screenshots of Glow 7, in a light and a dark high-contrast theme."""
+"""Checks what's in sight in screenshots, in a light and a dark high-contrast theme."""
 import functools
 import statistics
 import sys
@@ -10,6 +10,7 @@ from chromium import open_tab
 # These are WCAG's least contrasts for text, and for other marks.
 READABLE, VISIBLE = 4.5, 3.0
 
+THEMES = ["light", "dark"]
 TICK = 280
 
 
@@ -68,7 +69,7 @@ def faults_in_rows(tab, traces, chosen):
     for text, box in zip(tab.texts(words), tab.boxes(words)):
         if not is_readable(traces.picture, box):
             yield f"{text!r} can't be read"
-    if traces.framed() != [chosen]:
+    if traces.framed() != ([chosen] if chosen else []):
         yield f"{chosen} is chosen, but these are framed: {traces.framed()}"
 
 
@@ -91,10 +92,61 @@ def faults_in_clues(tab):
             yield f"{name}'s delay can't be read"
 
 
-faults = []
-for theme in ["light", "dark"]:
+def set_visibility(tab, selector, visibility):
+    tab.run(f"document.querySelectorAll({selector!r})"
+            f".forEach(it => it.style.visibility = {visibility!r})")
+
+
+def standing_out(tab):
+    """The pixels that the canvases paint in plain contrast with the page behind them."""
+    # The picture's names and buttons are the theme's to color, so they'd cover different pixels.
+    set_visibility(tab, ".stage > :not(canvas)", "hidden")
+    painted = tab.screenshot()
+    set_visibility(tab, "canvas", "hidden")
+    bare = tab.screenshot()
+    set_visibility(tab, ".stage > *, canvas", "")
+    return {
+        (box, index)
+        for box in set(map(tuple, tab.boxes("canvas")))
+        for index, (ink, behind) in enumerate(zip(painted.colors_in(box), bare.colors_in(box)))
+        if contrast(ink, behind) >= VISIBLE
+    }
+
+
+def faults_in_every_step(tab):
+    """Whatever is painted, and plain to see in the usual look, has to be so in each theme."""
+    tab.visit("/?dive=gloom&colony=7")
+    tab.go_to_tick(TICK)
+    for step, buttons, chosen in [
+        ("watching", ["Coco", "Put a lamp here (3 left)", "Rita"], "Rita"),
+        ("a question", ["Accuse Rita", "Question 5"], None),
+        ("the reveal", ["Reveal", "Reveal anyway", "Coco"], "Coco"),
+        ("the family tree", ["Family tree"], "Coco"),
+    ]:
+        tab.set_media()
+        tab.click(*buttons)
+        usual = standing_out(tab)
+        assert len(usual) > 1000
+        for theme in THEMES:
+            tab.set_media(forced_colors="active", prefers_color_scheme=theme)
+            tab.next_frames()
+            faults = list(faults_in_rows(tab, Traces(tab), chosen))
+            if lost := usual - standing_out(tab):
+                faults.append(f"{len(lost)} painted pixels no longer stand out")
+            yield from (f"{theme}, {step}: {fault}" for fault in faults)
+
+
+def main():
+    faults = []
+    for theme in THEMES:
+        with open_tab() as tab:
+            tab.resize(1280, 800, pixel_ratio=2)
+            tab.set_media(forced_colors="active", prefers_color_scheme=theme)
+            faults += [f"{theme}: {fault}" for fault in faults_in_clues(tab)]
     with open_tab() as tab:
-        tab.resize(1280, 800, pixel_ratio=2)
-        tab.set_media(forced_colors="active", prefers_color_scheme=theme)
-        faults += [f"{theme}: {fault}" for fault in faults_in_clues(tab)]
-sys.exit("\n".join(faults) or 0)
+        tab.resize(390, 1200)
+        faults += faults_in_every_step(tab)
+    sys.exit("\n".join(faults) or 0)
+
+
+main()
