@@ -82,6 +82,8 @@ In the reveal, once the crabs have settled, in both views and from 390 pixels wi
 
 If the browser's graphics are reset, the picture and the traces are drawn again as they were once it has restored them, with no reload, even while paused.
 
+In a high-contrast theme, light or dark, the picture and the traces keep their dark backgrounds, so every name, gap, ribbon, ring, guide and delay shows. The chosen row has an amber frame, and its name is on amber.
+
 ## The rules
 
 The rules below are **proved** of the code that works them out, unless it panics. Three things lie between that code and the player, and are only tested:
@@ -165,6 +167,7 @@ These are **only tested**:
 - Where the names and flags go, and that a flag always finds a clear place, as every name does during the questions, in generated colonies and in the browser's own layout. It's proved only that a name keeps off the circles that it's told to, and not that those are where the shells, heads and delays are.
 - That no style hides a delay or a shell, and that a name which was left off shows for the pointer and the focus. test/in_sight.py looks at screenshots of one colony on a phone.
 - That every canvas comes back after a reset. test/graphics_reset.py restarts a software GPU at each step of a round and of an expedition, and compares the pixels.
+- What shows in a high-contrast theme. test/high_contrast.py measures contrasts in screenshots of Chromium's emulation of a light one and a dark one.
 - The tree's arrows and delays leave some of each wrong guess in sight, in generated colonies.
 
 ## The code

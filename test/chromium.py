@@ -53,6 +53,7 @@ class Screenshot:
 
     def colors_in(self, box):
         left, top, right, bottom = (round(edge * self.pixel_ratio) for edge in box)
+        right, bottom = max(right, left + 1), max(bottom, top + 1)
         starts = (4 * (y * self.width + x) for y in range(top, bottom) for x in range(left, right))
         return [self.pixels[start:start + 3] for start in starts]
 

@@ -83,6 +83,8 @@ def faults_in_clues(tab):
     rings = {name: traces.rings(name) for name in traces.names}
     if rings != {"Fern": 2, "Lint": 1, "Rita": 3, "Otto": 3, "Tuft": 3}:
         yield f"the rings are {rings}"
+    if not all(traces.has_mark(name, 362 - 3 * (TICK - 252), 3.5) for name in traces.names):
+        yield "the guide from Fern's change doesn't cross every row"
 
     tab.click("Question 5", "Reveal", "Reveal anyway", "Kiwa")
     traces = Traces(tab)
@@ -90,6 +92,8 @@ def faults_in_clues(tab):
     for name, change in [("Fern", 252), ("Tuft", 261), ("Kiwa", 266)]:
         if not traces.has_delay(name, TICK - change):
             yield f"{name}'s delay can't be read"
+    if not is_readable(traces.picture, tab.boxes(".best")[0]):
+        yield "the chosen dive's best can't be read"
 
 
 def set_visibility(tab, selector, visibility):

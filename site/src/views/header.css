@@ -17,6 +17,11 @@ h1 {
 .expedition[aria-pressed="true"] { background: var(--primary); color: var(--primary-foreground) }
 .expedition[aria-pressed="true"] .best { color: inherit }
 
+/* A high-contrast theme gives the chosen dive its own colors, which amber may not show against. */
+@media (forced-colors: active) {
+  [aria-pressed="true"] .best { color: inherit }
+}
+
 /* On a phone, the icons share the title's row, which leaves the next for the four best scores. */
 @media (width < 32rem) {
   .segmented, .expedition { order: 1 }

@@ -21,3 +21,9 @@ canvas {
 canvas:not(.delays) { z-index: -2 }
 .dimmed { opacity: 0.25 }
 .delays { pointer-events: none }
+
+/* The dark shows through the family tree's dimmed seabed, and the crabs are painted for it. */
+@media (forced-colors: active) {
+  .stage { forced-color-adjust: none }
+  .stage > :global(*) { forced-color-adjust: auto }
+}

@@ -27,3 +27,24 @@
 
 /* The room to the left of the ribbons shrinks with the canvas, so a gap has to shrink too. */
 .trace .gap { font-size: min(0.6875rem, 2.95cqw); letter-spacing: -0.01em; white-space: nowrap }
+
+/* A high-contrast theme can't recolor the canvas, so the rows keep the dark that it's painted for. */
+@media (forced-colors: active) {
+  .traces { forced-color-adjust: none; color-scheme: dark; border-radius: 7px; background: var(--card) }
+  .trace { border: 0 }
+  .trace:enabled, .trace small, .trace em { color: white }
+  .trace:focus-visible { outline: 2px dashed #8fd8ff; outline-offset: -2px }
+
+  /* A pale frame would be lost against a light theme's page. */
+  .trace[aria-pressed="true"] { box-shadow: inset 0 0 0 1.5px var(--primary), inset 4px 0 var(--primary) }
+  .trace[aria-pressed="true"] strong {
+    margin-inline: -2px;
+    padding-inline: 2px;
+    border-radius: 3px;
+    background: var(--primary);
+    color: var(--primary-foreground);
+  }
+
+  /* This shows through the guides, which makes them brighter. */
+  .ribbons { filter: drop-shadow(0 0 0 white) }
+}
