@@ -162,7 +162,7 @@ These are **only tested**:
 - All that the page does and shows. The page tests play a known colony, and read back its scores and lists, and the pixels of its crabs, lamps, traces and arrows. That includes where Play stops, and that no bubble, ribbon, guide or ring comes from before tick 0.
 - The delays that are painted on the arrows and the traces, which the tests read back by the shapes of their digits. They're on the picture's front layer, and clear of each other in generated colonies, including very bushy ones.
 - Saving each move, sharing it between tabs, choosing which round to open, and the best scores. Two tabs take turns at drawn rounds, with a break after every move, beside a round that has none. They do the same with two expeditions, beside a plain tally of the air.
-- That the bests are at least the totals and the score of whatever is open. That's checked after every event in every page test.
+- That the bests are at least the totals and the score of whatever is open. That's checked after every event in every page test, and test/full_storage.py tries a storage that's really full.
 - That a colony belongs to its round or its expedition and never both, and that a tab which slept or couldn't save gives no kept breath back.
 - Where the names and flags go, and that a flag always finds a clear place, as every name does during the questions, in generated colonies and in the browser's own layout. It's proved only that a name keeps off the circles that it's told to, and not that those are where the shells, heads and delays are.
 - That no style hides a delay or a shell, and that a name which was left off shows for the pointer and the focus. test/in_sight.py looks at screenshots of one colony on a phone.
