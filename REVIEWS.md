@@ -1,5 +1,7 @@
 # Reviews
 
+The four bugs below have since been fixed, the first only for numbers from 20270110 up. The owner has settled the questions as README.md has them.
+
 ## 2027-01-08, second review, at 384287a
 
 Three bugs. The first affects every expedition, and the other two need unusual conditions. No code has changed since the review below, so its bug and its four questions are still open.
