@@ -99,7 +99,7 @@ The colony:
 - Every delay is a positive whole number of ticks, within its dive's range.
 - A crab's lag behind the leader is the sum of the delays along its chain, and is shorter than the dance.
 - There's a name for every crab.
-- From 20270110 up, the number that seeds its random choices is one that no other colony has. That this makes the colonies unrelated is only tested.
+- From 20270110 up, it's given a source of random numbers that no other colony has. It's only tested that it draws from that source alone, and so is unrelated to the others.
 
 The dances, in every puzzle:
 
@@ -173,6 +173,8 @@ These are **only tested**:
 ## The code
 
 In site/src, rules/ has the colony, the dance, its film, the gaps, the score, the bests, and the moves of a round and of an expedition, with no vars or views. state/ has the vars and the storage, paint/ draws on the canvases and places the names, and views/ has the markup. The painters take a dance only as a clip of its film, which keeps unfilmed ticks off the canvases. A kept round or expedition holds only its moves, so a dive and a number must keep giving the same puzzle. A puzzle that has to change needs a new key for its moves, as the mended ones have in state/kept.stet.
+
+A page test can't restart the GPU, turn on a high-contrast theme or fill storage as a real browser does. The scripts that need those drive Chromium through test/chromium.py.
 
 The page uses Stet's look, icons, dialog, tabs, toasts, tooltips, shortcuts and data table. It leaves out three parts that might have fitted:
 
