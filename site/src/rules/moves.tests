@@ -1,4 +1,5 @@
 import ./dive { Dive }
+import ./samples { one_lamp }
 
 fn reopened(dive: Dive, text: Str) -> Round? {
   (try json.try_decode<Moves>(text)).replay(Puzzle(dive, 7))
@@ -7,19 +8,16 @@ fn reopened(dive: Dive, text: Str) -> Round? {
 // Olaf is accused, and the answers are Lint, Fern, Rita, Kiwa and none.
 const glow_round = `{"lamps":[],"accused":4,"answers":[0,1,5,3,null],"is_revealed":true}`
 
-// The lamp is by Fern.
-const abyss_round = `{"lamps":[3],"answers":[],"is_revealed":false}`
-
 // This also fails if a seed comes to give another puzzle, which would spoil the rounds people have.
 test "rounds that were kept by an earlier page still open" {
   expect reopened(:glow, glow_round)?.total() == 70
-  expect reopened(:abyss, abyss_round)?.lamps_left() == 0
+  expect reopened(:abyss, one_lamp)?.lamps_left() == 0
 }
 
 test "lamps that no player could have put are refused" {
   (dive, lamps) =
     each((Dive.abyss, "3,37"), (:glow, "3"), (:gloom, "3,3"), (:abyss, "48"), (:abyss, "-1"))
-  expect reopened(dive, abyss_round.replace("3", lamps)) is none
+  expect reopened(dive, one_lamp.replace("3", lamps)) is none
 }
 
 test "guesses that no player could have made are refused" {

@@ -40,6 +40,37 @@ pub fn bushy_colony(dive: Dive, seed: u32) -> Colony {
   crabs
 }
 
+// What the browser keeps is written out here as text, so that a change to its form fails the tests.
+
+// This is legal in any Gloom or Abyss. In Abyss 7, the lamp is by Fern.
+pub const one_lamp = `{"lamps":[3],"answers":[],"is_revealed":false}`
+
+// The leader is accused, and nothing is answered. This is legal in any colony.
+pub const accusation =
+  `{"lamps":[],"accused":0,"answers":[null,null,null,null,null],"is_revealed":false}`
+
+// These score 50 and 30 in any colony, since crab 1 always copies the leader.
+const reveal_for_50 =
+  `{"lamps":[],"accused":0,"answers":[null,null,null,null,null],"is_revealed":true}`
+
+pub const reveal_for_30 =
+  `{"lamps":[],"accused":1,"answers":[null,null,null,null,null],"is_revealed":true}`
+
+// The first few colonies are revealed, for 50 each, and the next is in its questions. Each of those
+// has had this many breaths, and any later one is unplayed.
+pub fn expedition_after(reveals: Int, breaths: Int = 0) -> Text {
+  legs = List.filled_by(3, index => {
+    if index > reveals {
+      return Text(`{"moves":{"lamps":[],"answers":[],"is_revealed":false},"breaths":0}`)
+    }
+
+    moves = if index < reveals { reveal_for_50 } else { accusation }
+    `{"moves":` + moves + `,"breaths":` + "{breaths}}"
+  })
+
+  `{"glow":` + legs[0] + `,"gloom":` + legs[1] + `,"abyss":` + legs[2] + "}"
+}
+
 // Expedition 7, as the page saves it. Glow was revealed, for 70, after four breaths. Gloom has had
 // six breaths and a lamp.
 pub const kept_expedition: Text =

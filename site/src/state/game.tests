@@ -1,5 +1,6 @@
 // What becomes of a round at a reload, in a second tab, and on a later visit.
 import test_tabs { BrowserTab, css }
+import ../rules/samples { one_lamp, reveal_for_30 }
 import ../views/helpers { crab_named, give_up, lit_crabs, open_colony, open_paused }
 
 with test_tabs
@@ -83,17 +84,14 @@ test "a tab that slept through another's moves can't undo or redo them" {
   expect_dunes_reveal(asleep)
 }
 
-// In Abyss 7, crab 3 is Fern.
-const ferns_lamp = `{"lamps":[3],"answers":[],"is_revealed":false}`
-
 test "a tab that slept through the last lamp can't put it somewhere else" {
   set_time_limit(120s)
   tab = open_colony(dive: "abyss")
   tab.click(crab_named("Zed"))
-  tab.store(:local, "round/abyss/7", ferns_lamp, is_heard: false)
+  tab.store(:local, "round/abyss/7", one_lamp, is_heard: false)
   tab.click("Put a lamp here (1 left)")
   expect lit_crabs(tab) == ["Fig", "Sid", "Fern", "Flo"]
-  expect tab.stored(:local, "round/abyss/7") == ferns_lamp
+  expect tab.stored(:local, "round/abyss/7") == one_lamp
 }
 
 test "a round that can't be saved is played out, and the browser asks before it's lost" {
@@ -124,11 +122,11 @@ test "a round that's damaged or breaks a rule opens unplayed, and harms nothing 
   tab = open_colony()
   helpers.accuse(tab, "Olaf")
   tab.store(:local, "records", `{"best":{"glow":80}}`)
-  tab.store(:local, "round/abyss/7", each(ferns_lamp.replace("3", "3,37"), Text(ferns_lamp[..20])))
+  tab.store(:local, "round/abyss/7", each(one_lamp.replace("3", "3,37"), Text(one_lamp[..20])))
   tab.visit("/?dive=abyss&colony=7")
   tab.click(crab_named("Fern"))
   tab.click("Put a lamp here (1 left)")
-  expect tab.stored(:local, "round/abyss/7") == ferns_lamp
+  expect tab.stored(:local, "round/abyss/7") == one_lamp
   expect tab.texts(css(".best")) == [", best score 80"]
   tab.visit("/?dive=glow&colony=7")
   expect tab.texts(css(".marker:has(.accused)")) == ["Olaf"]
@@ -212,7 +210,7 @@ test "a round outlasts 500 later ones" {
   first.close()
 
   tab = test_tabs.open_blank_tab()
-  for seed in 0..499 { tab.store(:local, "round/abyss/{seed}", ferns_lamp) }
+  for seed in 0..499 { tab.store(:local, "round/abyss/{seed}", one_lamp) }
   tab.visit("/?dive=gloom&colony=7")
   helpers.accuse(tab, "Coco")
   expect tab.stored_keys(:local).count(key => key.starts_with("round/")) == 501
@@ -226,8 +224,7 @@ test "a colony that's kept is never dealt, by a visit or by a button" {
   (dive, next_seed) = each(("glow", 359800), ("gloom", 639468))
   is_kept = each(false, true)
   tab = test_tabs.open_blank_tab()
-  revealed = `{"lamps":[],"accused":1,"answers":[null,null,null,null,null],"is_revealed":true}`
-  if is_kept { tab.store(:local, "round/{dive}/{next_seed}", revealed) }
+  if is_kept { tab.store(:local, "round/{dive}/{next_seed}", reveal_for_30) }
   tab.visit("/")
   if dive == "gloom" { tab.click("Gloom") }
   helpers.accuse(tab, tab.texts(css(".marker"))[0])

@@ -1,17 +1,9 @@
 // What an earlier page kept, whose Gloom and Abyss were other puzzles from 20270110 up.
 import test_tabs { BrowserTab, css }
+import ../rules/samples { accusation, expedition_after }
 import ../views/helpers { breathe, expect_air }
 
 with test_tabs
-
-// The leader is accused, and nothing is answered. These moves are legal in any colony.
-const accusation =
-  `{"lamps":[],"accused":0,"answers":[null,null,null,null,null],"is_revealed":false}`
-
-fn finished_expedition() -> Text {
-  leg = `{"moves":` + accusation.replace("false", "true") + `,"breaths":0}`
-  `{"glow":` + leg + `,"gloom":` + leg + `,"abyss":` + leg + "}"
-}
 
 fn left_by_earlier_page(key: Str, text: Str) -> BrowserTab {
   tab = test_tabs.open_blank_tab()
@@ -58,14 +50,14 @@ test "its perfect round in Glow 20270110 still scores 100" {
 
 test "its Expedition 20270109 is still finished" {
   set_time_limit(120s)
-  tab = left_by_earlier_page("expedition/20270109", finished_expedition())
+  tab = left_by_earlier_page("expedition/20270109", expedition_after(3))
   tab.visit("/?expedition=20270109")
   expect tab.texts(css(".score")) == ["210 points"]
 }
 
 test "its Expedition 20270110 opens unplayed, and the best scores stay" {
   set_time_limit(120s)
-  tab = left_by_earlier_page("expedition/20270110", finished_expedition())
+  tab = left_by_earlier_page("expedition/20270110", expedition_after(3))
   tab.store(:local, "records", `{"best":{"glow":50,"gloom":50,"abyss":50,"expedition":210}}`)
   tab.visit("/?expedition=20270110")
   expect_air(tab, "Glow", 30, 10, number: 20_270_110)
@@ -81,7 +73,7 @@ test "if it's still open in a tab, neither page takes the other's moves in a cha
   set_time_limit(120s)
   (address, earlier_key, earlier_moves) = each(
     ("/?dive=gloom&colony=20270110", "round/gloom/20270110", Text(accusation)),
-    ("/?expedition=20270110", "expedition/20270110", finished_expedition()),
+    ("/?expedition=20270110", "expedition/20270110", expedition_after(3)),
   )
   tab = helpers.open_expedition(address)
   accused = tab.texts(css(".marker"))[0]

@@ -1,6 +1,6 @@
 // What becomes of an expedition at a reload, in a second tab, and on a later visit.
 import test_tabs { BrowserTab, css, wait }
-import ../rules/samples { kept_expedition }
+import ../rules/samples { kept_expedition, one_lamp, reveal_for_30 }
 import ../views/helpers { breathe, crab_named, expect_air, give_up, open_expedition, play }
 
 with test_tabs
@@ -98,8 +98,7 @@ test "moves that couldn't be saved give way to another tab's breath, even after 
 test "one that has spent 31 breaths opens unplayed, and harms nothing else" {
   set_time_limit(120s)
   tab = test_tabs.open_blank_tab()
-  round = `{"lamps":[],"accused":1,"answers":[null,null,null,null,null],"is_revealed":true}`
-  tab.store(:local, "round/glow/8", round)
+  tab.store(:local, "round/glow/8", reveal_for_30)
   tab.store(:local, "records", `{"best":{"glow":80}}`)
   tab.store(:local, "expedition/7", each(kept_expedition.replace(":6", ":27"), "\{"))
   tab.visit("/?expedition=7")
@@ -107,7 +106,7 @@ test "one that has spent 31 breaths opens unplayed, and harms nothing else" {
   breathe(tab, 1)
   tab.reload()
   expect_air(tab, "Glow", 29, 20)
-  expect tab.stored(:local, "round/glow/8") == round
+  expect tab.stored(:local, "round/glow/8") == reveal_for_30
   tab.visit("/?dive=glow&colony=8")
   expect tab.texts(css(".total")) == ["30 of 100"]
     and tab.texts(css(".best")) == [", best score 80"]
@@ -184,8 +183,6 @@ test "an ordinary round in one of its colonies bars it, and stays as it was" {
   expect helpers.has_lamp(ordinary, "Coco") and ordinary.is_visible("Put a lamp here (2 left)")
   expect ordinary.attribute("Tick", "max") == "599"
 }
-
-const one_lamp = `{"lamps":[3],"answers":[],"is_revealed":false}`
 
 test "a tab that slept through a round's first move can't begin the expedition" {
   set_time_limit(120s)

@@ -1,5 +1,6 @@
 // The best scores, when the browser's storage is full at a reveal.
 import test_tabs { BrowserTab, css }
+import ../rules/samples { accusation, expedition_after }
 import ../views/helpers { breathe, expect_air, give_up, open_expedition, open_paused }
 
 with test_tabs
@@ -36,26 +37,6 @@ test "so has an expedition's reveal that was kept by a later move" {
   expect bests(tab) == ["Glow 50"]
 }
 
-const accusation =
-  `{"lamps":[],"accused":0,"answers":[null,null,null,null,null],"is_revealed":false}`
-
-// The leader is accused and nothing is answered, for 50 in any colony.
-fn revealed_round() -> Text { accusation.replace("false", "true") }
-
-// The first few colonies are revealed, and a breath has been spent in each of the three.
-fn expedition_after(reveals: Int) -> Text {
-  legs = List.filled_by(3, index => {
-    moves = if index < reveals { revealed_round() } else { Text(accusation) }
-    if index <= reveals {
-      `{"breaths":1,"moves":` + moves + "}"
-    } else {
-      Text(`{"breaths":0,"moves":{"lamps":[],"answers":[],"is_revealed":false}}`)
-    }
-  })
-
-  `{"glow":` + legs[0] + `,"gloom":` + legs[1] + `,"abyss":` + legs[2] + "}"
-}
-
 // A test's today is 1 March 2027.
 const todays_key = "expedition/20270301/mended"
 
@@ -74,7 +55,7 @@ test "however an expedition is reopened, its reveals count at once, and are save
   is_full = each(false, true)
   tab = open_expedition(if way == :by_another_tab { "/?expedition=20270301" } else { "/" })
   tab.store(:local, "records", `{"best":{"gloom":80}}`)
-  tab.store(:local, todays_key, expedition_after(reveals), is_heard: false)
+  tab.store(:local, todays_key, expedition_after(reveals, breaths: 1), is_heard: false)
   tab.set_storage_full(is_full)
   match way {
     :by_link => tab.visit("/?expedition=20270301")
@@ -97,7 +78,7 @@ test "a best that had no room is saved on reopening in that tab, beside any from
   )
   tab = test_tabs.open_blank_tab()
   tab.store(:local, "records", `{"best":{}}`)
-  tab.store(:local, todays_key, expedition_after(1))
+  tab.store(:local, todays_key, expedition_after(1, breaths: 1))
   tab.set_storage_full(true)
   tab.visit("/?expedition=20270301")
   for button in ["New colony", "Leave"] { tab.click(button) }
