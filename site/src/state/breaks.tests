@@ -30,8 +30,7 @@ fn make(move: Move, tab: BrowserTab, edit unbroken: Round, edit rng: Rng) {
       index = rng.below(5)
       model = rng.choice(crabs.neighbors_of(unbroken.questions[index].crab))
         else panic("a crab has no neighbors")
-      tab.click(css("[aria-label=Questions] button:nth-child({index + 1})"))
-      tab.click(crab_named(names[model]))
+      helpers.answer(tab, index + 1, names[model])
       expect unbroken.answer(index, model)
     }
     :finish => {

@@ -1,7 +1,7 @@
 // What becomes of a round at a reload, in a second tab, and on a later visit.
 import test_tabs { BrowserTab, css }
 import ../rules/samples { one_lamp, reveal_for_30 }
-import ../views/helpers { crab_named, give_up, lit_crabs, open_colony, open_paused }
+import ../views/helpers { answer, crab_named, give_up, lit_crabs, open_colony, open_paused }
 
 with test_tabs
 
@@ -43,12 +43,6 @@ test "a lamp stays where it was put, and only in its own colony" {
   tab.visit("/?dive=gloom&colony=7")
   tab.click(crab_named("Coco"))
   expect tab.is_enabled("Put a lamp here (3 left)")
-}
-
-// The questions are numbered from 1, as on the page.
-fn answer(tab: BrowserTab, number: Int, model: Str) {
-  tab.click(css("[aria-label=Questions] button:nth-child({number})"))
-  tab.click(crab_named(model))
 }
 
 test "the questions reopen at the first that's unanswered, or else at the fifth" {

@@ -106,7 +106,7 @@ test "no guide or ring comes from before tick 0, until the reveal shows the whol
     for ago in 2..100 { expect trace_color(tab, row, F64(ago), down: 5.2).a == 0 }
   }
 
-  for button in ["Question 5", "Reveal", "Reveal anyway"] { tab.click(button) }
+  helpers.skip_questions(tab)
   next_frames()
   expect trace_color(tab, 0, 1.5) == blue and trace_color(tab, 0, 3.5) == yellow
   tab.click("Back a tick")
@@ -119,7 +119,7 @@ test "a breath can be spent during the questions, but not after the reveal" {
   helpers.accuse(tab, "Dune")
   breathe(tab, 2)
   expect_air(tab, "Glow", 28, 30)
-  for button in ["Question 5", "Reveal", "Reveal anyway"] { tab.click(button) }
+  helpers.skip_questions(tab)
   breathe(tab, 1)
   expect_air(tab, "Glow", 28, 599)
   expect tab.is_disabled("Film a second more")

@@ -3,7 +3,7 @@ import test_tabs { BoundingBox, BrowserTab, css, wait }
 import ../rules/dive { Dive }
 import ../rules/puzzle { Puzzle }
 import ./digits
-import ./helpers { center_of, crab_named, give_up, next_frames, open_colony }
+import ./helpers { crab_named, give_up, midway, next_frames, open_colony }
 
 with test_tabs
 
@@ -29,15 +29,8 @@ fn revealed(dive: Str = "glow", accused: Str = "Kiwa") -> BrowserTab {
 // How many pixels there are in each of the picture's units.
 fn unit(tab: BrowserTab) -> F64 { tab.bounding_box(css(".crabs")).width / 1000.0 }
 
-// An arrow's delay is midway between the two shells.
-fn delay_place(tab: BrowserTab, model: Str, follower: Str) -> (F64, F64) {
-  (from, to) = (center_of(tab, model), center_of(tab, follower))
-  spacing = tab.bounding_box(crab_named(follower)).width / 0.86
-  ((from.0 + to.0) / 2.0, (from.1 + to.1) / 2.0 + 0.09 * spacing)
-}
-
 fn on_arrow(tab: BrowserTab, model: Str, follower: Str) -> Text {
-  (x, y) = delay_place(tab, model, follower)
+  (x, y) = midway(tab, model, follower)
   digits.read_text(
     tab,
     css(".stage > canvas:last-of-type"),
@@ -77,7 +70,7 @@ test "in a desktop's window, the names and flags are clear of the arrows' delays
   expect covers.size == dive.crab_count + 2
   (width, height) = (8.0 * unit(tab), 10.0 * unit(tab))
   hidden = links_in(dive).filter(link => {
-    (x, y) = delay_place(tab, link.0, link.1)
+    (x, y) = midway(tab, link.0, link.1)
     digit = BoundingBox {
       x: picture.x + x - width / 2.0,
       y: picture.y + y - height / 2.0,
@@ -110,7 +103,7 @@ test "none of the picture's styles brings anything forward, out of the page's or
 
 // The label beside the change of rhythm that a row had this many ticks ago.
 fn on_trace(tab: BrowserTab, row: Int, ticks_ago: Int) -> Text {
-  scale = tab.bounding_box(css(".ribbons")).width / 366.0
+  scale = helpers.trace_scale(tab)
   (x, y) = ((375.0 - 3.0 * F64(ticks_ago)) * scale, (48.0 * F64(row) + 7.0) * scale)
   digits.read_text(tab, css(".ribbons"), x, y, 11.0 * scale, 2.0, color => color.a > 150)
 }

@@ -1,4 +1,4 @@
-import test_tabs { BrowserTab, TestColor, css, open_tab, wait }
+import test_tabs { BoundingBox, BrowserTab, TestColor, css, open_tab, wait }
 
 // Opens a known colony, paused at a tick. The page tests' answers were worked out by hand from its
 // tree, which is given here for Glow, with each crab's delay.
@@ -37,6 +37,28 @@ pub fn center_of(tab: BrowserTab, name: Str) -> (F64, F64) {
   (marker.x + marker.width / 2.0 - picture.x, marker.y + marker.height / 2.0 - picture.y)
 }
 
+// The tests work out places from the crabs' buttons, and not by the page's own layout. A button is
+// 0.86 of the spacing wide, and its crab's shell is 0.09 of the spacing below its middle.
+pub fn spacing_by(marker: BoundingBox) -> F64 { marker.width / 0.86 }
+
+// Where a crab's shell is in the window.
+pub fn shell_under(marker: BoundingBox) -> (F64, F64) {
+  (marker.x + marker.width / 2.0, marker.y + marker.height / 2.0 + 0.09 * spacing_by(marker))
+}
+
+// Where it is in the picture.
+fn shell_of(tab: BrowserTab, name: Str) -> (F64, F64) {
+  picture = tab.bounding_box(css(".crabs"))
+  (x, y) = shell_under(tab.bounding_box(crab_named(name)))
+  (x - picture.x, y - picture.y)
+}
+
+// The point in the picture that's halfway between two shells, where an arrow has its delay.
+pub fn midway(tab: BrowserTab, one: Str, other: Str) -> (F64, F64) {
+  (from, to) = (shell_of(tab, one), shell_of(tab, other))
+  ((from.0 + to.0) / 2.0, (from.1 + to.1) / 2.0)
+}
+
 // The color of the glow between a crab's feet, where no claw or bubble goes.
 pub fn glow_of(tab: BrowserTab, name: Str) -> TestColor {
   (x, y) = center_of(tab, name)
@@ -48,9 +70,12 @@ pub fn lit_crabs(tab: BrowserTab) -> List<Text> {
   tab.texts(css(".marker")).filter(name => glow_of(tab, name).a > 15)
 }
 
+// How many pixels there are in each of the traces' units.
+pub fn trace_scale(tab: BrowserTab) -> F64 { tab.bounding_box(css(".ribbons")).width / 366.0 }
+
 // The color in a row of the traces. A row is 48 units tall, and its ribbon's middle is 29 down.
 pub fn trace_color(tab: BrowserTab, row: Int, ticks_ago: F64, down: F64 = 29.0) -> TestColor {
-  scale = tab.bounding_box(css(".ribbons")).width / 366.0
+  scale = trace_scale(tab)
   tab.color_at(css(".ribbons"), (362.0 - 3.0 * ticks_ago) * scale, (48.0 * F64(row) + down) * scale)
 }
 
@@ -73,13 +98,13 @@ pub fn color_between(
   follower: Str,
   aside: F64 = 0.0,
 ) -> (Int, Int, Int) {
-  (from, to) = (center_of(tab, model), center_of(tab, follower))
-  spacing = tab.bounding_box(crab_named(follower)).width / 0.86
+  (from, to) = (shell_of(tab, model), shell_of(tab, follower))
+  spacing = spacing_by(tab.bounding_box(crab_named(follower)))
   (across, down) = (from.0 - to.0, from.1 - to.1)
   back = (0.18 * spacing + 7.0) / across.hypot(down)
   side = aside / across.hypot(down)
   (x, y) = (to.0 + across * back + down * side, to.1 + down * back - across * side)
-  color = tab.color_at(css(".crabs"), x, y + 0.09 * spacing)
+  color = tab.color_at(css(".crabs"), x, y)
   (color.r, color.g, color.b)
 }
 
@@ -98,18 +123,26 @@ pub fn answer_all(tab: BrowserTab, answers: [Str]) {
   tab.click("Reveal")
 }
 
+// The questions are numbered from 1, as on the page.
+pub fn answer(tab: BrowserTab, number: Int, model: Str) {
+  tab.click(css("[aria-label=Questions] button:nth-child({number})"))
+  tab.click(crab_named(model))
+}
+
 // Goes to the reveal without answering any question.
 pub fn give_up(tab: BrowserTab, accused: Str) {
   accuse(tab, accused)
-  tab.click("Question 5")
-  tab.click("Reveal")
-  tab.click("Reveal anyway")
+  skip_questions(tab)
+}
+
+pub fn skip_questions(tab: BrowserTab) {
+  for button in ["Question 5", "Reveal", "Reveal anyway"] { tab.click(button) }
 }
 
 // The color at a point by a crab, in units that make the crab 100 wide.
 pub fn color_by(tab: BrowserTab, name: Str, across: F64, down: F64) -> TestColor {
   (x, y) = center_of(tab, name)
-  unit = tab.bounding_box(crab_named(name)).width / 86.0
+  unit = spacing_by(tab.bounding_box(crab_named(name))) / 100.0
   tab.color_at(css(".crabs"), x + across * unit, y + down * unit)
 }
 

@@ -33,11 +33,7 @@ test "only a neighbor can be the answer, and an answer can be changed and come b
 
 // How many ticks before the present each ring in a row is. This looks at the rings' tops.
 fn rings(tab: BrowserTab, row: Int) -> List<Int> {
-  List
-    .filled_by(100, ago => ago)
-    .filter(
-      ago => tab.color_at(css(".ribbons"), 362.0 - 3.0 * F64(ago), 48.0 * F64(row) + 5.0).a > 200
-    )
+  List.filled_by(100, ago => ago).filter(ago => trace_color(tab, row, F64(ago), down: 5.0).a > 200)
 }
 
 test "a crab has its model's rings, its delay later, and one more" {

@@ -21,30 +21,39 @@ fn settle_in(tab: BrowserTab, arrangement: Str) {
   wait(3s)
 }
 
+fn shell_point(marker: BoundingBox) -> Point {
+  (x, y) = helpers.shell_under(marker)
+  Point { x, y }
+}
+
+// Whether anything lies on the tip, the middle or the neck of an arrow between two crabs' buttons.
+fn is_head_under(
+  model: BoundingBox,
+  follower: BoundingBox,
+  picture: BoundingBox,
+  covers: [BoundingBox],
+) -> Bool {
+  (from, to) = (shell_point(model), shell_point(follower))
+  [0.0, 0.006, 0.012].any(share => {
+    back = 0.18 * helpers.spacing_by(follower) + share * picture.width
+    is_under(to.toward(from, back / from.distance_to(to)), covers)
+  })
+}
+
 // The shells' middles, and the heads on the picked crab's chain, that a name or a flag lies on.
 fn covered(tab: BrowserTab, shown: Puzzle, picked: Str) -> List<Text> {
-  markers = tab.bounding_boxes(css(".marker"))
-  spacing = markers[0].width / 0.86
-  var shells = Map<CrabId, Point>()
-  for index, crab in shown.colony.in_reading_order() {
-    box = markers[index]
-    shells[crab] = Point {
-      x: box.x + box.width / 2.0,
-      y: box.y + box.height / 2.0 + 0.09 * spacing,
-    }
-  }
+  (crabs, boxes) = (shown.colony.in_reading_order(), tab.bounding_boxes(css(".marker")))
+  var markers = Map<CrabId, BoundingBox>()
+  for index, crab in crabs { markers[crab] = boxes[index] }
 
+  picture = tab.bounding_box(css(".crabs"))
   covers = tab.bounding_boxes(css(".named .name, .flag"))
-  var found =
-    shells.keys().filter(crab => is_under(shells[crab], covers)).map(crab => shown.names[crab])
-  head_length = 0.012 * tab.bounding_box(css(".crabs")).width
+  var found = crabs
+    .filter(crab => is_under(shell_point(markers[crab]), covers))
+    .map(crab => shown.names[crab])
   chain = shown.colony.chain_to(shown.names.find(picked) else panic("there's no such crab"))
   for i in 1..chain.size {
-    (from, to) = (shells[chain[i - 1]], shells[chain[i]])
-    head = [0.0, 0.5, 1.0].map(
-      share => to.toward(from, (0.18 * spacing + share * head_length) / from.distance_to(to))
-    )
-    if head.any(point => is_under(point, covers)) {
+    if is_head_under(markers[chain[i - 1]], markers[chain[i]], picture, covers) {
       found.push("the arrow to {shown.names[chain[i]]}")
     }
   }
@@ -117,17 +126,9 @@ test "during the questions, no name or flag hides the head of a guess" {
     tab.click(question)
     next_frames()
     picture = tab.bounding_box(css(".crabs"))
-    spacing = tab.bounding_box(crab_named("Otto")).width / 0.86
-    [from, to] = ["Fern", "Otto"].map(name => {
-      (x, y) = helpers.center_of(tab, name)
-      Point { x: picture.x + x, y: picture.y + y + 0.09 * spacing }
-    }) else panic("there are two crabs")
-
+    (fern, otto) = (tab.bounding_box(crab_named("Fern")), tab.bounding_box(crab_named("Otto")))
     covers = tab.bounding_boxes(css(".named .name, .marker:has(.flag) .name, .flag"))
     expect tab.texts(css(".named")).has("Otto") and tab.count(css(".flag")) == 1
-    for back in [0.0, 0.006, 0.012] {
-      head = to.toward(from, (0.18 * spacing + back * picture.width) / from.distance_to(to))
-      expect not is_under(head, covers)
-    }
+    expect not is_head_under(fern, otto, picture, covers)
   }
 }

@@ -63,7 +63,7 @@ test "a worse round that was under way in another tab doesn't replace the best s
   (better, worse) = (open_colony(), open_paused("/?dive=glow&colony=8"))
   accuse(worse, "Suki")
   give_up(better, "Olaf")
-  for button in ["Question 5", "Reveal", "Reveal anyway"] { worse.click(button) }
+  helpers.skip_questions(worse)
   expect worse.texts(css(".total")) == ["20 of 100"]
   better.reload()
   for tab in [better, worse] { expect tab.texts(css(".best")) == [", best score 30"] }

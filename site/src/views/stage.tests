@@ -123,9 +123,7 @@ test "the reveal draws the tree, the chain to the accused and the wrong guesses"
 
 // Whether any red shows around the point halfway between two crabs' shells.
 fn has_red_between(tab: BrowserTab, one: Str, other: Str) -> Bool {
-  (from, to) = (center_of(tab, one), center_of(tab, other))
-  drop = 0.09 * tab.bounding_box(crab_named(one)).width / 0.86
-  (x, y) = ((from.0 + to.0) / 2.0, (from.1 + to.1) / 2.0 + drop)
+  (x, y) = helpers.midway(tab, one, other)
   for across in -12..=12 {
     for down in -12..=12 by 2 {
       color = tab.color_at(css(".crabs"), x + F64(across), y + F64(down))
