@@ -70,29 +70,3 @@ test "New colony deals other crabs, but asks first if a lamp has been spent" {
   tab.click("Leave")
   expect tab.count(css(".marker")) == 36 and tab.texts(css(".marker")) != names
 }
-
-type Progress = picked | lamp_spent | accused | revealed | left
-
-test "the browser asks before a reload just when that would lose a round in progress" {
-  set_time_limit(120s)
-  (progress, is_full) = (each(Progress.all), each(false, true))
-  tab = open_colony(dive: "gloom")
-  tab.set_storage_full(is_full)
-  tab.click(crab_named("Coco"))
-  match progress {
-    :picked => {}
-    :lamp_spent => tab.click("Put a lamp here (3 left)")
-    :accused => tab.click("Accuse Coco")
-    :revealed => give_up(tab, "Coco")
-    :left => for button in ["Accuse Coco", "New colony", "Leave"] { tab.click(button) }
-  }
-
-  tab.reload()
-  asked: List<Text> = if is_full and progress is :lamp_spent | :accused {
-    ["Leave site?"]
-  } else {
-    []
-  }
-
-  expect tab.browser_messages() == asked
-}

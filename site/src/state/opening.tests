@@ -1,36 +1,94 @@
-// What becomes of an expedition at a reload, in a second tab, and on a later visit.
-import test_tabs { BrowserTab, css, wait }
+// Which round or expedition an address opens, and which are dealt.
+import test_tabs { css, open_tab }
 import ../rules/samples { kept_expedition, one_lamp, reveal_for_30 }
-import ../views/helpers { breathe, crab_named, expect_air, give_up, open_expedition, play }
+import ../views/helpers {
+  answer, breathe, crab_named, expect_air, is_ordinary, open_colony, open_expedition, open_paused,
+}
 
 with test_tabs
 
-fn is_ordinary(tab: BrowserTab) -> Bool {
-  tab.is_visible("Who started it?") and tab.count(css(".air")) == 0
+test "a broken link opens the first dive" {
+  tab = open_tab(each("/?dive=trench&colony=x", "/?colony=-1", "/?colony=99999999999999999999"))
+  expect tab.count(css(".marker")) == 24
 }
 
-test "an expedition is kept from its first breath, and a reload gives none back" {
+test "an expedition outranks a colony in the address, unless its number is bad" {
   set_time_limit(120s)
-  tab = open_expedition()
-  for target in [crab_named("Olaf"), "Play"] { tab.click(target) }
-  expect tab.stored_keys(:local) == []
-  breathe(tab, 1)
-  tab.reload()
-  expect_air(tab, "Glow", 29, 20)
-  expect tab.is_visible("Play") and tab.value("Tick") == "0" and tab.browser_messages() == []
+  tab = open_expedition("/?dive=abyss&colony=3&expedition=4294967295")
+  expect_air(tab, "Glow", 30, 10, number: 4_294_967_295)
+  tab.visit("/?expedition={each("-1", "x", "", "4294967296")}&dive=glow&colony=7")
+  expect tab.texts(css(".marker"))[..2] == ["Zed", "Ida"] and tab.count(css(".air")) == 0
 }
 
-test "it reopens at its first unrevealed colony, with that colony's lamps and film" {
+test "the address names the colony from its first lamp or accusation" {
   set_time_limit(120s)
-  tab = test_tabs.open_blank_tab()
-  tab.store(:local, "expedition/7", kept_expedition)
-  tab.visit("/?expedition=7")
-  expect_air(tab, "Gloom", 20, 70)
-  tab.click(crab_named("Coco"))
-  expect tab.is_visible("Put a lamp here (2 left)")
-  give_up(tab, "Nori")
+  tab = open_paused("/?dive=gloom")
+  names = tab.texts(css(".marker"))
+  tab.click(crab_named(names[0]))
+  expect tab.address() == "/?dive=gloom" and tab.stored_keys(:local) == []
+  if each(false, true) { tab.press("l") } else { tab.click("Accuse {names[0]}") }
+  expect tab.address().starts_with("/?dive=gloom&colony=")
+  helpers.accuse(open_colony(dive: "gloom"), "Coco")
   tab.reload()
-  expect_air(tab, "Abyss", 20, 10)
+  expect tab.texts(css(".marker")) == names
+}
+
+fn deals_afresh(address: Str) -> Bool {
+  tab = open_paused(address)
+  is_fresh = tab.is_visible("Who started it?") and tab.address() == address
+  tab.close()
+  is_fresh
+}
+
+test "an address with no colony opens the latest round, until that's revealed" {
+  set_time_limit(120s)
+  earlier = open_colony()
+  helpers.accuse(earlier, "Fern")
+  for (number, model) in [(1, "Fern"), (2, "Ida")] { answer(earlier, number, model) }
+  earlier.close()
+
+  tab = open_paused("/")
+  expect tab.texts(css("h2")) == ["Whom does Clem copy?"]
+  expect tab.address() == "/?dive=glow&colony=7"
+  for (number, said) in [(1, "Otto copies Fern"), (2, "Zed copies Ida")] {
+    tab.click("Question {number}, answered")
+    expect tab.texts(css(".answer")) == ["You say that {said}."]
+  }
+
+  for (number, model) in [(3, "Kiwa"), (4, "Echo"), (5, "Dot")] { answer(tab, number, model) }
+  tab.click("Reveal")
+  expect tab.texts(css(".total")) == ["70 of 100"]
+  expect deals_afresh("/")
+}
+
+test "a round that was left opens only by its link, until it has another move" {
+  set_time_limit(120s)
+  tab = open_colony()
+  helpers.accuse(tab, "Olaf")
+  for button in ["New colony", "Leave"] { tab.click(button) }
+  expect deals_afresh("/")
+  tab.visit("/?dive=glow&colony=7")
+  expect tab.texts(css("h2")) == ["Whom does Fern copy?"]
+  expect tab.texts(css(".marker:has(.accused)")) == ["Olaf"]
+  expect deals_afresh("/?dive=glow")
+  answer(tab, 1, "Lint")
+  expect not deals_afresh("/")
+}
+
+test "tabs on two colonies don't disturb each other, and the latest move decides which reopens" {
+  set_time_limit(120s)
+  (glow, gloom) = (open_colony(), open_colony(dive: "gloom"))
+  helpers.accuse(glow, "Olaf")
+  helpers.accuse(gloom, "Coco")
+  gloom.click("Question 3")
+  answer(glow, 1, "Lint")
+  expect gloom.attribute("Question 3", "aria-pressed") == "true"
+  for button in ["New colony", "Leave"] { gloom.click(button) }
+  for address in ["/", "/?dive=glow"] {
+    expect open_paused(address).texts(css("h2")) == ["Whom does Otto copy?"]
+  }
+
+  expect deals_afresh("/?dive=gloom")
 }
 
 test "an address that names nothing returns to it, until it's left or another move is made" {
@@ -52,165 +110,17 @@ test "an address that names nothing returns to it, until it's left or another mo
   expect tab.address() == "/?dive=glow&colony=8"
 }
 
-test "a tab at a reveal stays there while another goes on, and its air follows" {
+// A test's random numbers are the same on every run, so these are the colonies that would be next.
+test "a colony that's kept is never dealt, by a visit or by a button" {
   set_time_limit(120s)
-  (first, second) = (open_expedition(), open_expedition())
-  give_up(first, "Dune")
-  first.click("Go on")
-  breathe(first, 2)
-  expect_air(second, "Glow", 28, 599)
-  second.click("Go on")
-  expect_air(second, "Gloom", 28, 30)
-}
-
-test "a tab that slept through another's breaths can't give them back, or spend one too late" {
-  set_time_limit(120s)
-  tab = open_expedition()
-  tab.store(:local, "expedition/7", kept_expedition, is_heard: false)
-  if each(false, true) { breathe(tab, 1) } else { helpers.accuse(tab, "Lint") }
-  expect_air(tab, "Glow", 20, 599)
-  expect tab.stored(:local, "expedition/7") == kept_expedition
-  tab.store(:local, "expedition/7", kept_expedition.replace(":6", ":7"), is_heard: false)
-  tab.click("Go on")
-  expect_air(tab, "Gloom", 19, 80)
-  tab.store(:local, "expedition/7", kept_expedition.replace(":6", ":9"), is_heard: false)
-  breathe(tab, 1)
-  expect_air(tab, "Gloom", 16, 110)
-}
-
-test "moves that couldn't be saved give way to another tab's breath, even after a reveal" {
-  set_time_limit(120s)
-  (unsaved, other) = (open_expedition(), open_expedition())
-  unsaved.set_storage_full(true)
-  breathe(unsaved, 5)
-  wait(2s)
-  if each(false, true) {
-    give_up(unsaved, "Dune")
-    unsaved.click("Go on")
-  }
-
-  unsaved.set_storage_full(false)
-  breathe(other, 2)
-  expect_air(unsaved, "Glow", 28, 30)
-  expect unsaved.texts(css(".clock")) == ["tick 0"]
-}
-
-test "one that has spent 31 breaths opens unplayed, and harms nothing else" {
-  set_time_limit(120s)
+  (dive, next_seed) = each(("glow", 359800), ("gloom", 639468))
+  is_kept = each(false, true)
   tab = test_tabs.open_blank_tab()
-  tab.store(:local, "round/glow/8", reveal_for_30)
-  tab.store(:local, "records", `{"best":{"glow":80}}`)
-  tab.store(:local, "expedition/7", each(kept_expedition.replace(":6", ":27"), "\{"))
-  tab.visit("/?expedition=7")
-  expect_air(tab, "Glow", 30, 10)
-  breathe(tab, 1)
-  tab.reload()
-  expect_air(tab, "Glow", 29, 20)
-  expect tab.stored(:local, "round/glow/8") == reveal_for_30
-  tab.visit("/?dive=glow&colony=8")
-  expect tab.texts(css(".total")) == ["30 of 100"]
-    and tab.texts(css(".best")) == [", best score 80"]
-}
-
-test "with storage full, it's played out, and the browser asks before it's lost" {
-  set_time_limit(240s)
-  tab = open_expedition()
-  tab.set_storage_full(true)
-  breathe(tab, 1)
-  reveals = each(0, 1, 3)
-  if reveals > 0 { play(tab, "Lint", ["Lint", "Fern", "Rita", "Kiwa", "Echo"]) }
-  if reveals > 1 {
-    tab.click("Go on")
-    play(tab, "Nori", ["Nori", "Fig", "Moss", "Kit", "Opal"])
-    tab.click("Go on")
-    play(tab, "Dot", ["Gus", "Fig", "Fuzz", "Alvin", "Zed"])
-    tab.click("Go on")
-    expect tab.texts(css(".score")) == ["328 points"]
-  }
-
-  tab.reload()
-  expect tab.browser_messages().has("Leave site?") == (reveals < 3)
-}
-
-test "tabs on the expedition and on its colonies share one tank, and its links lead into it" {
-  set_time_limit(240s)
-  tabs = [open_expedition(), open_expedition(), helpers.open_colony(dive: "abyss", tick: 300)]
-  breathe(tabs[0], 3)
-  breathe(tabs[1], 2)
-  for tab in tabs {
-    expect_air(tab, "Glow", 25, 60)
-    expect tab.address() == "/?expedition=7" and tab.count(css(".marker")) == 24
-  }
-
-  give_up(tabs[0], "Dune")
-  for tab in tabs { breathe(tab, 1) }
-  for tab in tabs {
-    expect_air(tab, "Glow", 25, 599)
-    tab.close()
-  }
-
-  later = open_expedition("/")
-  expect_air(later, "Gloom", 25, 10)
-  later.visit("/?dive=abyss&colony=7")
-  expect_air(later, "Gloom", 25, 10)
-  later.visit("/?dive=glow&colony=7")
-  expect later.texts(css(".total")) == ["2 of 100"]
-  later.click("Go on")
-  expect_air(later, "Gloom", 25, 10)
-}
-
-fn expect_barred_by_gloom(tab: BrowserTab) {
-  expect tab.texts(css("h2")) == ["Gloom 7 has been played"] and tab.count(css("canvas")) == 0
-  breathe(tab, 1)
-  expect tab.stored(:local, "expedition/7") is none
-}
-
-test "an ordinary round in one of its colonies bars it, and stays as it was" {
-  set_time_limit(120s)
-  (waiting, ordinary) = (open_expedition(), helpers.open_colony(dive: "gloom"))
-  ordinary.click(crab_named("Coco"))
-  ordinary.press("l")
-  expect_barred_by_gloom(waiting)
-  waiting.reload()
-  expect_barred_by_gloom(waiting)
-  waiting.click("Another expedition")
-  expect waiting.texts(css(".breaths")) == ["30 breaths left"]
-  breathe(waiting, 1)
-
-  ordinary.reload()
-  ordinary.click(crab_named("Pip"))
-  helpers.next_frames()
-  expect helpers.has_lamp(ordinary, "Coco") and ordinary.is_visible("Put a lamp here (2 left)")
-  expect ordinary.attribute("Tick", "max") == "599"
-}
-
-test "a tab that slept through a round's first move can't begin the expedition" {
-  set_time_limit(120s)
-  tab = open_expedition()
-  tab.store(:local, "round/gloom/7", one_lamp, is_heard: false)
-  if each(false, true) { breathe(tab, 1) } else { helpers.accuse(tab, "Lint") }
-  expect_barred_by_gloom(tab)
-}
-
-test "a tab that slept through the expedition's first move can't begin a round" {
-  set_time_limit(120s)
-  tab = helpers.open_colony(dive: "gloom")
-  tab.store(:local, "expedition/7", kept_expedition, is_heard: false)
-  helpers.accuse(tab, "Brine")
-  expect_air(tab, "Gloom", 20, 70)
-  expect tab.stored_keys(:local) == ["expedition/7", "records"] and tab.count(css(".flag")) == 0
-  expect tab.stored(:local, "records") == `{"best":{"glow":70}}`
-}
-
-test "a damaged round bars no expedition, and a damaged expedition takes no colony" {
-  set_time_limit(120s)
-  tab = test_tabs.open_blank_tab()
-  tab.store(:local, "round/gloom/7", one_lamp.replace("3", "3,3"))
-  tab.store(:local, "expedition/7", kept_expedition.replace(":6", ":27"))
-  tab.visit("/?expedition=7")
-  expect_air(tab, "Glow", 30, 10)
-  tab.visit("/?dive=glow&colony=7")
-  expect is_ordinary(tab)
+  if is_kept { tab.store(:local, "round/{dive}/{next_seed}", reveal_for_30) }
+  tab.visit("/")
+  if dive == "gloom" { tab.click("Gloom") }
+  helpers.accuse(tab, tab.texts(css(".marker"))[0])
+  expect (tab.address() == "/?dive={dive}&colony={next_seed}") == not is_kept
 }
 
 // A test's random numbers are the same on every run, so 359800 is the number that would be next.

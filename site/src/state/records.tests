@@ -1,7 +1,9 @@
-// The best scores, when the browser's storage is full at a reveal.
+// The best scores, across reloads and tabs, and when the browser's storage is full.
 import test_tabs { BrowserTab, css }
 import ../rules/samples { accusation, expedition_after }
-import ../views/helpers { breathe, expect_air, give_up, open_expedition, open_paused }
+import ../views/helpers {
+  accuse, breathe, expect_air, give_up, open_colony, open_expedition, open_paused, play,
+}
 
 with test_tabs
 
@@ -9,12 +11,41 @@ fn bests(tab: BrowserTab) -> List<Text> {
   tab.texts(css("header button:has(.best)")).map(text => text.replace(" , best score", ""))
 }
 
+test "each dive's best score outlasts a reload and a worse round" {
+  set_time_limit(120s)
+  tab = open_colony()
+  play(tab, "Olaf", ["Lint", "Fern", "Rita", "Kiwa", "Echo"])
+  tab.visit("/?dive=glow&colony=8")
+  tab.click("Pause")
+  give_up(tab, "Suki")
+  expect tab.texts(css(".total")) == ["20 of 100"]
+  expect tab.count(css(".best")) == 1 and tab.has_text(css("[aria-pressed=true] .best"), "80")
+}
+
+test "a worse round that was under way in another tab doesn't replace the best score" {
+  set_time_limit(120s)
+  (better, worse) = (open_colony(), open_paused("/?dive=glow&colony=8"))
+  accuse(worse, "Suki")
+  give_up(better, "Olaf")
+  helpers.skip_questions(worse)
+  expect worse.texts(css(".total")) == ["20 of 100"]
+  better.reload()
+  for tab in [better, worse] { expect tab.texts(css(".best")) == [", best score 30"] }
+}
+
+test "the reveal still comes when the score can't be saved" {
+  tab = open_colony()
+  tab.set_storage_full(true)
+  play(tab, "Olaf", ["Lint", "Fern", "Rita", "Kiwa", "Echo"])
+  expect tab.texts(css(".total")) == ["80 of 100"]
+}
+
 // A test's full storage refuses every write, but a real one still takes a reveal, which needs no
 // more room than its questions. So this takes back the best alone.
 test "a reveal that was kept with no room for its best has that best after a reload" {
   set_time_limit(120s)
   (earlier, best) = each((`{"best":{}}`, "Glow 50"), (`{"best":{"glow":80}}`, "Glow 80"))
-  tab = helpers.open_colony()
+  tab = open_colony()
   tab.store(:local, "records", earlier)
   give_up(tab, "Lint")
   tab.store(:local, "records", earlier, is_heard: false)

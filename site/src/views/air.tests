@@ -125,14 +125,6 @@ test "a breath can be spent during the questions, but not after the reveal" {
   expect tab.is_disabled("Film a second more")
 }
 
-test "an expedition outranks a colony in the address, unless its number is bad" {
-  set_time_limit(120s)
-  tab = open_expedition("/?dive=abyss&colony=3&expedition=4294967295")
-  expect_air(tab, "Glow", 30, 10, number: 4_294_967_295)
-  tab.visit("/?expedition={each("-1", "x", "", "4294967296")}&dive=glow&colony=7")
-  expect tab.texts(css(".marker"))[..2] == ["Zed", "Ida"] and tab.count(css(".air")) == 0
-}
-
 test "the picture, the breaths left and the button are in sight together, with no scrolling" {
   set_time_limit(120s)
   (width, height) = each((390, 844), (1280, 800), (1366, 650))

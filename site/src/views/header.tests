@@ -18,7 +18,7 @@ test "the button opens the expedition of the player's own date" {
   breathe(tab, 1)
   for button in ["New colony", "Leave"] { tab.click(button) }
   tab.visit("/")
-  expect tab.is_visible("Who started it?") and tab.count(css(".air")) == 0
+  expect helpers.is_ordinary(tab)
   tab.click("Expedition")
   expect_air(tab, "Glow", 29, 20, number: number)
   if zone == "Asia/Tokyo" {

@@ -168,3 +168,8 @@ pub fn expect_air(tab: BrowserTab, colony: Str, breaths: Int, last_tick: Int, nu
   expect tab.count(css(".gauge .spent")) == 30 - breaths
   expect tab.attribute("Tick", "max") == "{last_tick}"
 }
+
+// Whether the tab has an ordinary round, before its accusation.
+pub fn is_ordinary(tab: BrowserTab) -> Bool {
+  tab.is_visible("Who started it?") and tab.count(css(".air")) == 0
+}

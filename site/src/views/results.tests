@@ -1,5 +1,5 @@
 import test_tabs { css }
-import ./helpers { accuse, give_up, open_colony, open_paused, play }
+import ./helpers { accuse, give_up, open_colony, play }
 
 with test_tabs
 
@@ -45,35 +45,6 @@ test "the next round starts afresh" {
   expect tab.address() == "/?dive=gloom"
   accuse(tab, tab.texts(css(".marker"))[0])
   expect tab.attribute("Question 1", "aria-pressed") == "true"
-}
-
-test "each dive's best score outlasts a reload and a worse round" {
-  set_time_limit(120s)
-  tab = open_colony()
-  play(tab, "Olaf", ["Lint", "Fern", "Rita", "Kiwa", "Echo"])
-  tab.visit("/?dive=glow&colony=8")
-  tab.click("Pause")
-  give_up(tab, "Suki")
-  expect tab.texts(css(".total")) == ["20 of 100"]
-  expect tab.count(css(".best")) == 1 and tab.has_text(css("[aria-pressed=true] .best"), "80")
-}
-
-test "a worse round that was under way in another tab doesn't replace the best score" {
-  set_time_limit(120s)
-  (better, worse) = (open_colony(), open_paused("/?dive=glow&colony=8"))
-  accuse(worse, "Suki")
-  give_up(better, "Olaf")
-  helpers.skip_questions(worse)
-  expect worse.texts(css(".total")) == ["20 of 100"]
-  better.reload()
-  for tab in [better, worse] { expect tab.texts(css(".best")) == [", best score 30"] }
-}
-
-test "the reveal still comes when the score can't be saved" {
-  tab = open_colony()
-  tab.set_storage_full(true)
-  play(tab, "Olaf", ["Lint", "Fern", "Rita", "Kiwa", "Echo"])
-  expect tab.texts(css(".total")) == ["80 of 100"]
 }
 
 test "a copied link gives a friend the same colony, with nothing revealed" {

@@ -1,4 +1,4 @@
-import test_tabs { BrowserTab, TestColor, css, open_tab, wait }
+import test_tabs { BrowserTab, TestColor, css, wait }
 import ./helpers { center_of, color_between, crab_named, glow_of, next_frames, open_colony, play }
 
 with test_tabs
@@ -98,11 +98,6 @@ test "a dark crab's claws and bubbles stand out, and the accusation ends the dar
   helpers.give_up(tab, "Coco")
   next_frames()
   expect shell_brightness(tab, "Pip") > 190
-}
-
-test "a broken link opens the first dive" {
-  tab = open_tab(each("/?dive=trench&colony=x", "/?colony=-1", "/?colony=99999999999999999999"))
-  expect tab.count(css(".marker")) == 24
 }
 
 test "the reveal draws the tree, the chain to the accused and the wrong guesses" {

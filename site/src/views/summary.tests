@@ -53,7 +53,7 @@ test "the score is the three totals and 2 for each breath left, and can be copie
   for total in [100, 70, 100] { go_on(tab, total) }
   expect_286(tab)
   tab.visit("/")
-  expect tab.is_visible("Who started it?") and tab.count(css(".air")) == 0
+  expect helpers.is_ordinary(tab)
 }
 
 test "an expedition can be finished with no air, and another begins with a full tank" {

@@ -1,7 +1,7 @@
-// What becomes of a round at a reload, in a second tab, and on a later visit.
+// What becomes of a round at a reload, in a second tab, and when storage is full or damaged.
 import test_tabs { BrowserTab, css }
-import ../rules/samples { one_lamp, reveal_for_30 }
-import ../views/helpers { answer, crab_named, give_up, lit_crabs, open_colony, open_paused }
+import ../rules/samples { one_lamp }
+import ../views/helpers { answer, crab_named, give_up, lit_crabs, open_colony }
 
 with test_tabs
 
@@ -126,77 +126,6 @@ test "a round that's damaged or breaks a rule opens unplayed, and harms nothing 
   expect tab.texts(css(".marker:has(.accused)")) == ["Olaf"]
 }
 
-fn deals_afresh(address: Str) -> Bool {
-  tab = open_paused(address)
-  is_fresh = tab.is_visible("Who started it?") and tab.address() == address
-  tab.close()
-  is_fresh
-}
-
-test "the address names the colony from its first lamp or accusation" {
-  set_time_limit(120s)
-  tab = open_paused("/?dive=gloom")
-  names = tab.texts(css(".marker"))
-  tab.click(crab_named(names[0]))
-  expect tab.address() == "/?dive=gloom" and tab.stored_keys(:local) == []
-  if each(false, true) { tab.press("l") } else { tab.click("Accuse {names[0]}") }
-  expect tab.address().starts_with("/?dive=gloom&colony=")
-  helpers.accuse(open_colony(dive: "gloom"), "Coco")
-  tab.reload()
-  expect tab.texts(css(".marker")) == names
-}
-
-test "an address with no colony opens the latest round, until that's revealed" {
-  set_time_limit(120s)
-  earlier = open_colony()
-  helpers.accuse(earlier, "Fern")
-  for (number, model) in [(1, "Fern"), (2, "Ida")] { answer(earlier, number, model) }
-  earlier.close()
-
-  tab = open_paused("/")
-  expect tab.texts(css("h2")) == ["Whom does Clem copy?"]
-  expect tab.address() == "/?dive=glow&colony=7"
-  for (number, said) in [(1, "Otto copies Fern"), (2, "Zed copies Ida")] {
-    tab.click("Question {number}, answered")
-    expect tab.texts(css(".answer")) == ["You say that {said}."]
-  }
-
-  for (number, model) in [(3, "Kiwa"), (4, "Echo"), (5, "Dot")] { answer(tab, number, model) }
-  tab.click("Reveal")
-  expect tab.texts(css(".total")) == ["70 of 100"]
-  expect deals_afresh("/")
-}
-
-test "a round that was left opens only by its link, until it has another move" {
-  set_time_limit(120s)
-  tab = open_colony()
-  helpers.accuse(tab, "Olaf")
-  for button in ["New colony", "Leave"] { tab.click(button) }
-  expect deals_afresh("/")
-  tab.visit("/?dive=glow&colony=7")
-  expect tab.texts(css("h2")) == ["Whom does Fern copy?"]
-  expect tab.texts(css(".marker:has(.accused)")) == ["Olaf"]
-  expect deals_afresh("/?dive=glow")
-  answer(tab, 1, "Lint")
-  expect not deals_afresh("/")
-}
-
-test "tabs on two colonies don't disturb each other, and the latest move decides which reopens" {
-  set_time_limit(120s)
-  (glow, gloom) = (open_colony(), open_colony(dive: "gloom"))
-  helpers.accuse(glow, "Olaf")
-  helpers.accuse(gloom, "Coco")
-  gloom.click("Question 3")
-  answer(glow, 1, "Lint")
-  expect gloom.attribute("Question 3", "aria-pressed") == "true"
-  for button in ["New colony", "Leave"] { gloom.click(button) }
-  for address in ["/", "/?dive=glow"] {
-    expect open_paused(address).texts(css("h2")) == ["Whom does Otto copy?"]
-  }
-
-  expect deals_afresh("/?dive=gloom")
-}
-
 test "a round outlasts 500 later ones" {
   set_time_limit(240s)
   first = open_colony()
@@ -212,15 +141,28 @@ test "a round outlasts 500 later ones" {
   expect_dunes_reveal(tab)
 }
 
-// A test's random numbers are the same on every run, so these are the colonies that would be next.
-test "a colony that's kept is never dealt, by a visit or by a button" {
+type Progress = picked | lamp_spent | accused | revealed | left
+
+test "the browser asks before a reload just when that would lose a round in progress" {
   set_time_limit(120s)
-  (dive, next_seed) = each(("glow", 359800), ("gloom", 639468))
-  is_kept = each(false, true)
-  tab = test_tabs.open_blank_tab()
-  if is_kept { tab.store(:local, "round/{dive}/{next_seed}", reveal_for_30) }
-  tab.visit("/")
-  if dive == "gloom" { tab.click("Gloom") }
-  helpers.accuse(tab, tab.texts(css(".marker"))[0])
-  expect (tab.address() == "/?dive={dive}&colony={next_seed}") == not is_kept
+  (progress, is_full) = (each(Progress.all), each(false, true))
+  tab = open_colony(dive: "gloom")
+  tab.set_storage_full(is_full)
+  tab.click(crab_named("Coco"))
+  match progress {
+    :picked => {}
+    :lamp_spent => tab.click("Put a lamp here (3 left)")
+    :accused => tab.click("Accuse Coco")
+    :revealed => give_up(tab, "Coco")
+    :left => for button in ["Accuse Coco", "New colony", "Leave"] { tab.click(button) }
+  }
+
+  tab.reload()
+  asked: List<Text> = if is_full and progress is :lamp_spent | :accused {
+    ["Leave site?"]
+  } else {
+    []
+  }
+
+  expect tab.browser_messages() == asked
 }
