@@ -1,6 +1,6 @@
 // What becomes of an expedition at a reload, in a second tab, and when storage is full or damaged.
 import test_tabs { BrowserTab, css, wait }
-import ../rules/samples { kept_expedition, one_lamp, reveal_for_30 }
+import ../rules/samples { expedition_after, kept_expedition, one_lamp, reveal_for_30 }
 import ../views/helpers { breathe, crab_named, expect_air, give_up, open_expedition, play }
 
 with test_tabs
@@ -53,6 +53,15 @@ test "a tab that slept through another's breaths can't give them back, or spend 
   tab.store(:local, "expedition/7", kept_expedition.replace(":6", ":9"), is_heard: false)
   breathe(tab, 1)
   expect_air(tab, "Gloom", 16, 110)
+}
+
+test "a tab that slept through an accusation still spends its breath, and plays what that filmed" {
+  set_time_limit(120s)
+  tab = open_expedition()
+  tab.store(:local, "expedition/7", expedition_after(0, breaths: 2), is_heard: false)
+  breathe(tab, 1)
+  expect_air(tab, "Glow", 27, 40)
+  expect tab.is_visible("Whom does Fern copy?") and tab.value("Tick") == "30"
 }
 
 test "moves that couldn't be saved give way to another tab's breath, even after a reveal" {
@@ -159,6 +168,21 @@ test "an ordinary round in one of its colonies bars it, and stays as it was" {
   helpers.next_frames()
   expect helpers.has_lamp(ordinary, "Coco") and ordinary.is_visible("Put a lamp here (2 left)")
   expect ordinary.attribute("Tick", "max") == "599"
+}
+
+test "it names the first colony that bars it, with no dive chosen, and isn't the latest move" {
+  set_time_limit(120s)
+  tab = helpers.open_colony(dive: "gloom")
+  tab.click(crab_named("Coco"))
+  tab.click("Put a lamp here (3 left)")
+  tab.visit("/?dive=abyss&colony=7")
+  helpers.accuse(tab, "Dot")
+  tab.visit("/?expedition=7")
+  expect_barred_by_gloom(tab)
+  expect tab.texts(css("[aria-label=Dive] [aria-pressed=false]")) == ["Glow", "Gloom", "Abyss"]
+  tab.visit("/")
+  expect tab.address() == "/?dive=abyss&colony=7"
+  expect tab.texts(css("h2")) == ["Whom does Rex copy?"]
 }
 
 test "a tab that slept through a round's first move can't begin the expedition" {

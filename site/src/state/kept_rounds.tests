@@ -45,6 +45,13 @@ test "a lamp stays where it was put, and only in its own colony" {
   expect tab.is_enabled("Put a lamp here (3 left)")
 }
 
+test "a lamp that isn't spent is no move, and nothing is kept" {
+  tab = open_colony()
+  tab.click(crab_named("Olaf"))
+  tab.press("l")
+  expect tab.stored_keys(:local) == []
+}
+
 test "the questions reopen at the first that's unanswered, or else at the fifth" {
   set_time_limit(120s)
   tab = open_colony()
@@ -165,4 +172,18 @@ test "the browser asks before a reload just when that would lose a round in prog
   }
 
   expect tab.browser_messages() == asked
+}
+
+test "a lamp in a mended colony is kept under its own key, reopens, and bars its expedition" {
+  set_time_limit(120s)
+  tab = helpers.open_paused("/?dive=gloom&colony=20270110")
+  tab.click(crab_named("Quin"))
+  tab.click("Put a lamp here (3 left)")
+  expect tab.stored_keys(:local).sorted() == ["latest", "round/gloom/20270110/mended"]
+  tab.visit("/")
+  expect tab.address() == "/?dive=gloom&colony=20270110"
+  tab.click(crab_named("Quin"))
+  expect tab.is_visible("Put a lamp here (2 left)")
+  tab.visit("/?expedition=20270110")
+  expect tab.texts(css("h2")) == ["Gloom 20270110 has been played"]
 }

@@ -61,6 +61,23 @@ test "an address with no colony opens the latest round, until that's revealed" {
   expect deals_afresh("/")
 }
 
+test "the latest move counts only if its key is exactly that of something kept" {
+  set_time_limit(120s)
+  tab = open_colony()
+  helpers.accuse(tab, "Olaf")
+  for key in [
+    "round/glow/7/mended", "round/glow/07", "round/trench/7", "round/glow/4294967296",
+    "round/glow/8", "expedition/7", "",
+  ] {
+    tab.store(:local, "latest", key)
+    expect deals_afresh("/")
+  }
+
+  tab.store(:local, "latest", "round/glow/7")
+  tab.visit("/")
+  expect tab.texts(css("h2")) == ["Whom does Fern copy?"]
+}
+
 test "a round that was left opens only by its link, until it has another move" {
   set_time_limit(120s)
   tab = open_colony()

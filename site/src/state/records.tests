@@ -33,6 +33,18 @@ test "a worse round that was under way in another tab doesn't replace the best s
   for tab in [better, worse] { expect tab.texts(css(".best")) == [", best score 30"] }
 }
 
+test "damaged best scores count as none, and the next reveal's is kept" {
+  set_time_limit(120s)
+  tab = test_tabs.open_blank_tab()
+  tab.set_frame_rate(5)
+  tab.store(:local, "records", "\{")
+  tab.visit("/?dive=glow&colony=7")
+  expect tab.is_visible("Who started it?") and bests(tab) == []
+  give_up(tab, "Olaf")
+  tab.visit("/?dive=gloom&colony=8")
+  expect bests(tab) == ["Glow 30"]
+}
+
 test "the reveal still comes when the score can't be saved" {
   tab = open_colony()
   tab.set_storage_full(true)

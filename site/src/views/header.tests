@@ -44,6 +44,37 @@ test "the page asks before it leaves a round for an expedition, or an expedition
   expect tab.address() == "/?dive=abyss" and tab.count(css(".air")) == 0 and tab.is_visible("Pause")
 }
 
+test "New colony says what leaving a round or an expedition means, and Stay keeps the round" {
+  set_time_limit(120s)
+  tab = helpers.open_colony()
+  helpers.accuse(tab, "Olaf")
+  tab.click("New colony")
+  expect tab.is_visible("Leave this colony?")
+  expect tab.is_visible("Your guesses so far won't be scored.")
+  tab.click("Stay")
+  for index, model in ["Lint", "Fern", "Rita", "Kiwa"] { helpers.answer(tab, index + 1, model) }
+  for button in ["Question 5", "Reveal"] { tab.click(button) }
+  expect tab.is_visible("Reveal with 1 question unanswered?")
+  tab.click("Reveal anyway")
+  expect tab.texts(css(".total")) == ["70 of 100"]
+
+  tab.visit("/?expedition=8")
+  breathe(tab, 1)
+  tab.click("New colony")
+  expect tab.is_visible("Leave this expedition?")
+  expect tab.is_visible("It has no score until its third reveal.")
+}
+
+test "a dive's tooltip gives its crabs, its light and any best" {
+  set_time_limit(120s)
+  tab = helpers.open_colony()
+  helpers.give_up(tab, "Lint")
+  tips = [1, 2, 3].filter_map(
+    place => tab.attribute(css("[aria-label=Dive] button:nth-child({place})"), "data-tip")
+  )
+  expect tips == ["24 crabs, all lit. Your best is 50.", "36 crabs, 3 lamps.", "48 crabs, 1 lamp."]
+}
+
 test "a kept expedition's questions can replace a larger colony's, while its traces are playing" {
   set_time_limit(120s)
   tab = helpers.open_expedition("/?expedition=20270107")

@@ -46,3 +46,13 @@ test "any crab can be traced back, and the leader is shown with its followers" {
   tab.click(css(".trace", text: "Lint"))
   expect tab.texts(css(".trace")) == ["Lint", "Fern 9 ticks", "Olaf 7 ticks"]
 }
+
+test "after a right accusation, the line-up runs to the last crab that was asked about" {
+  set_time_limit(120s)
+  tab = open_colony()
+  helpers.give_up(tab, "Lint")
+  expect tab.texts(css(".trace strong")) == ["Lint", "Fern", "Tuft", "Kiwa", "Echo", "Ned"]
+  expect tab.has_text(css(".lag"), "Ned is 33 ticks behind Lint, over 5 links.")
+  tab.click(crab_named("Lint"))
+  expect tab.has_text(css(".lag"), "Lint copies nobody, and these crabs copy Lint.")
+}

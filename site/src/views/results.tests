@@ -47,6 +47,16 @@ test "the next round starts afresh" {
   expect tab.attribute("Question 1", "aria-pressed") == "true"
 }
 
+test "there's no dive below Abyss, and Play again deals another Abyss" {
+  set_time_limit(120s)
+  tab = open_colony(dive: "abyss")
+  give_up(tab, "Dot")
+  expect not tab.is_visible("Dive deeper")
+  tab.click("Play again")
+  expect tab.count(css(".marker")) == 48 and tab.texts(css("h2")) == ["Who started it?"]
+  expect tab.address() == "/?dive=abyss"
+}
+
 test "a copied link gives a friend the same colony, with nothing revealed" {
   set_time_limit(120s)
   tab = open_colony()

@@ -110,3 +110,22 @@ test "Expedition 20270109 has the answers that it always had, and leads on to a 
   expect tab.address().strip_prefix("/?expedition=")?.to_int() is some(number)
     and number >= 100_000_000
 }
+
+test "Expedition 20270110 is played, reloaded and kept under its mended key" {
+  set_time_limit(240s)
+  tab = open_expedition("/?expedition=20270110")
+  breathe(tab, 10)
+  play(tab, "Fern", ["Fern", "Basil", "Silt", "Silt", "Hank"])
+  go_on(tab, 100)
+  breathe(tab, 10)
+  play(tab, "Quin", ["Rita", "Taro", "Alvin", "Cleo", "Juno"])
+  go_on(tab, 100)
+  breathe(tab, 9)
+  play(tab, "Tuft", ["Coco", "Dot", "Mo", "Quin", "Rex"])
+  go_on(tab, 100)
+  tab.reload()
+  expect tab.texts(css("tbody tr")) == ["Glow 10 100", "Gloom 10 100", "Abyss 9 100"]
+  expect tab.texts(css(".bonus")) == ["1 breath left, for 2 points more."]
+  expect tab.texts(css(".score")) == ["302 points"]
+  expect tab.stored_keys(:local).sorted() == ["expedition/20270110/mended", "latest", "records"]
+}
