@@ -24,8 +24,8 @@ fn expect_delays_apart(crabs: Colony, arranged: Layout) {
   }
 }
 
-test "no delay's disk covers another's digit" (dive: Dive, seed: u32) {
-  shown = Puzzle(dive, seed)
+test "no delay's disk covers another's digit" (dive: Dive, number: u32) {
+  shown = Puzzle(dive, number)
   expect_delays_apart(shown.colony, layout.on_seafloor(shown))
   expect_delays_apart(shown.colony, family_tree.of(shown.colony))
 }
@@ -63,10 +63,10 @@ fn points_in_sight(arrow: Arrow, all: [Arrow], arranged: Layout) -> Int {
 
 test "whichever neighbor is guessed, the tree leaves some of a red arrow in sight" (
   dive: Dive,
-  seed: u32,
+  number: u32,
   asked: u8,
 ) {
-  shown = Puzzle(dive, seed)
+  shown = Puzzle(dive, number)
   tree = of_tree(shown.colony, [], 1.0)
   follower = 1 + Int(asked) % (dive.crab_count - 1)
   for arranged in [layout.on_seafloor(shown), family_tree.of(shown.colony)] {

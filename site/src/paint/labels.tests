@@ -52,12 +52,12 @@ fn expect_tree_in_sight(wanted: Request) {
 
 test "each label is by its crab, and clear of the tree and the other labels" (
   dive: Dive,
-  seed: u32,
+  number: u32,
   accused: u8,
   picked: u8,
   wider: u8,
 ) {
-  shown = Puzzle(dive, seed)
+  shown = Puzzle(dive, number)
   (count, crabs) = (dive.crab_count, shown.colony)
   for seafloor in [some(layout.on_seafloor(shown)), none] {
     for pixels in [374.0, 374.0 + 4.0 * F64(wider)] {
@@ -76,8 +76,8 @@ test "on a phone, there's room for a flag by any crab of the bushiest trees" (se
 test "a desktop has room for nearly every name, and a phone for most" {
   (pixels, least_percent) = each((832.0, 95), (374.0, 70))
   var (asked, named) = (0, 0)
-  for seed in u32(0)..50 {
-    shown = Puzzle(:abyss, seed)
+  for number in u32(0)..50 {
+    shown = Puzzle(:abyss, number)
     for seafloor in [some(layout.on_seafloor(shown)), none] {
       wanted = request(shown.colony, seafloor, 47, 47, pixels)
       asked += wanted.names.size
@@ -88,8 +88,8 @@ test "a desktop has room for nearly every name, and a phone for most" {
   expect 100 * named >= least_percent * asked
 }
 
-test "no label hides the head of a wrong guess" (seed: u32, asked: u8) {
-  shown = Puzzle(:abyss, seed)
+test "no label hides the head of a wrong guess" (number: u32, asked: u8) {
+  shown = Puzzle(:abyss, number)
   (follower, arranged) = (1 + Int(asked) % 47, layout.on_seafloor(shown))
   for model in shown.colony.neighbors_of(follower) {
     var wanted = request(shown.colony, arranged, model, follower, 374.0)
@@ -106,14 +106,14 @@ test "no label hides the head of a wrong guess" (seed: u32, asked: u8) {
 
 test "during the questions, every name and the flag are by their crabs, and off the guesses' heads" (
   dive: Dive,
-  seed: u32,
+  number: u32,
   wider: u8,
 ) {
-  shown = Puzzle(dive, seed)
+  shown = Puzzle(dive, number)
   (crabs, arranged) = (shown.colony, layout.on_seafloor(shown))
 
   // The five questions and the accused are all in one huddle, if there's room for them.
-  var rng = random.new(seed)
+  var rng = random.new(number)
   subject = rng.below(crabs.size())
   var huddle = crabs.neighbors_of(subject)
   rng.shuffle(edit huddle)

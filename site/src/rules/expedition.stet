@@ -28,7 +28,7 @@ pub type Expedition { pub readonly number: u32, pub readonly legs: [Leg; 3] }
 // The colonies are Glow, Gloom and Abyss, in that order, and all have the expedition's number.
 pub spec fn are_numbered(legs: [Leg; 3], number: u32) -> Bool {
   every index, leg in legs {
-    Int(leg.round.puzzle.dive) == index and leg.round.puzzle.seed == number
+    Int(leg.round.puzzle.dive) == index and leg.round.puzzle.number == number
   }
 }
 
@@ -107,7 +107,7 @@ pub fn Expedition.breathe(edit self, level: Dive) {
 
 // Takes in a move in the colony that's being played. Any other round is ignored.
 pub fn Expedition.record(edit self, played: Round) {
-  spec is_taken = played.puzzle.seed == old @number and old @next_dive() == played.puzzle.dive
+  spec is_taken = played.puzzle.number == old @number and old @next_dive() == played.puzzle.dive
   claim @number == old @number
   claim every level: Dive {
     @leg(level).breaths == old @leg(level).breaths
@@ -124,7 +124,7 @@ pub fn Expedition.record(edit self, played: Round) {
   }
 
   level = played.puzzle.dive
-  if played.puzzle.seed == @number and @next_dive() == level { @legs[Int(level)].round = played }
+  if played.puzzle.number == @number and @next_dive() == level { @legs[Int(level)].round = played }
 }
 
 // There's no score until the last reveal.

@@ -33,9 +33,9 @@ fn lit(shown: Puzzle) -> Outing {
 
 test "in an ordinary round, every lit neighbor has the gap that can be counted" (
   dive: Dive,
-  seed: u32,
+  number: u32,
 ) {
-  shown = Puzzle(dive, seed)
+  shown = Puzzle(dive, number)
   opened = lit(shown)
   for top in 0..shown.colony.size() {
     expect between(opened, top, top) is none

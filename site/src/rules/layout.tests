@@ -1,7 +1,10 @@
 import ./dive { Dive }
 
-test "crabs are in the picture, and neighbors are just those that look it" (dive: Dive, seed: u32) {
-  shown = Puzzle(dive, seed)
+test "crabs are in the picture, and neighbors are just those that look it" (
+  dive: Dive,
+  number: u32,
+) {
+  shown = Puzzle(dive, number)
   floor = on_seafloor(shown)
   margin = floor.spacing / 2.0
   for id, place in floor.places {

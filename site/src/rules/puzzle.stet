@@ -1,4 +1,4 @@
-// All that a dive and a seed decide. The same two always give the same puzzle.
+// All that a dive and a number decide. The same two always give the same puzzle.
 import random { Rng }
 import ./colony { Colony, CrabId, leader }
 import ./dance { Dance }
@@ -14,27 +14,29 @@ const roll_call = """
 
 const crab_names: List<Text> = roll_call.words().list().map(name => Text(name))
 
-const first_mended_seed = 20_270_110
+const first_mended_number = 20_270_110
 
 // The first pages drew a number's three dives from one source, so each gave the others away. The
 // colonies that aren't mended still do that, to keep their links and their kept moves.
-pub fn is_mended(dive: Dive, seed: u32) -> Bool { dive != :glow and seed >= first_mended_seed }
-
-// Every random choice about a colony is drawn from this.
-fn source_of(dive: Dive, seed: u32) -> Int {
-  claim if dive == :glow or seed < 20_270_110 { result == seed }
-
-  if is_mended(dive, seed) { (Int(dive) << 32) + seed } else { seed }
+pub fn is_mended(dive: Dive, number: u32) -> Bool {
+  dive != :glow and number >= first_mended_number
 }
 
-pub proof fn shares_no_source(dive: Dive, seed: u32, other_dive: Dive, other_seed: u32) {
-  require seed >= 20_270_110 and (dive, seed) != (other_dive, other_seed)
-  claim source_of(dive, seed) != source_of(other_dive, other_seed)
+// Every random choice about a colony is drawn from this.
+fn source_of(dive: Dive, number: u32) -> Int {
+  claim if dive == :glow or number < 20_270_110 { result == number }
+
+  if is_mended(dive, number) { (Int(dive) << 32) + number } else { number }
+}
+
+pub proof fn shares_no_source(dive: Dive, number: u32, other_dive: Dive, other_number: u32) {
+  require number >= 20_270_110 and (dive, number) != (other_dive, other_number)
+  claim source_of(dive, number) != source_of(other_dive, other_number)
 }
 
 pub type Puzzle {
   pub readonly dive: Dive,
-  pub readonly seed: u32,
+  pub readonly number: u32,
   pub readonly colony: Colony,
   pub readonly dances: List<Dance>,
   pub readonly first_hiccup: Size,
@@ -52,19 +54,19 @@ pub type Puzzle {
   // The dances that the player watches follow the very links that the guesses are scored by.
   claim recording.is_recording(@dances, @colony, @first_hiccup)
 
-pub fn Puzzle.new(dive: Dive, seed: u32) -> Puzzle {
-  claim result.dive == dive and result.seed == seed
+pub fn Puzzle.new(dive: Dive, number: u32) -> Puzzle {
+  claim result.dive == dive and result.number == number
 
-  var rng = random.new(source_of(dive, seed))
+  var rng = random.new(source_of(dive, number))
   grown = dive.grow_colony(edit rng)
   first_hiccup = rng.below(recording.hiccup_period)
   dances = recording.record(grown, first_hiccup, edit rng)
   names = rng.sample(crab_names, grown.size())
   to_ask = shuffled_followers(grown, edit rng)
-  Puzzle { dive, seed, colony: grown, dances, first_hiccup, names, to_ask }
+  Puzzle { dive, number, colony: grown, dances, first_hiccup, names, to_ask }
 }
 
-pub fn Puzzle.source(self) -> Int { source_of(@dive, @seed) }
+pub fn Puzzle.source(self) -> Int { source_of(@dive, @number) }
 
 fn shuffled_followers(crabs: Colony, edit rng: Rng) -> List<CrabId> {
   claim result.size == crabs.size() - 1 and result.all_distinct(crab => crab)
@@ -95,12 +97,12 @@ fn all_but(crabs: [CrabId], left_out: CrabId) -> List<CrabId> {
   crabs.filter(crab => crab != left_out)
 }
 
-test "a seed decides the whole puzzle" {
+test "a number decides the whole puzzle" {
   expect Puzzle(:glow, 7) == Puzzle(:glow, 7)
   expect Puzzle(:glow, 7).colony != Puzzle(:glow, 8).colony
 }
 
 test "every crab has a name of its own, and the leader's is no clue" {
   expect Set.of(Puzzle(:abyss, 1).names).size == 48
-  expect Set.of(List.filled_by(20, seed => Puzzle(:glow, u32(seed)).names[leader])).size > 10
+  expect Set.of(List.filled_by(20, number => Puzzle(:glow, u32(number)).names[leader])).size > 10
 }

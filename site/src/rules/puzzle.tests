@@ -46,12 +46,12 @@ test "in each dive's first 200 puzzles, the dances show who copies whom, and how
   expect_fair(Puzzle(each(Dive.all), u32(each(0..200))))
 }
 
-test "they show it for any seed that a link can name" (dive: Dive, seed: u32) {
-  expect_fair(Puzzle(dive, seed))
+test "they show it for any number that a link can name" (dive: Dive, number: u32) {
+  expect_fair(Puzzle(dive, number))
 }
 
-test "a player who goes by the clue alone scores 100" (dive: Dive, seed: u32) {
-  shown = Puzzle(dive, seed)
+test "a player who goes by the clue alone scores 100" (dive: Dive, number: u32) {
+  shown = Puzzle(dive, number)
   var played = Round(shown)
   var source = shown.colony.in_reading_order()[0]
   while suspects(shown, source) is [model] { source = model }
@@ -67,9 +67,9 @@ test "a player who goes by the clue alone scores 100" (dive: Dive, seed: u32) {
 // The claims would allow a perfect copy, and a hiccup that doesn't move the claws.
 test "every follower slips a little, and jerks both claws at its own hiccups" (
   dive: Dive,
-  seed: u32,
+  number: u32,
 ) {
-  shown = Puzzle(dive, seed)
+  shown = Puzzle(dive, number)
   for id, crab in shown.colony.crabs {
     link = crab.link else continue
     gaps = ticks.map(tick => {
@@ -97,7 +97,9 @@ fn fingerprint(shown: Puzzle) -> u32 {
   crc.crc32(0, text)
 }
 
-fn fingerprints(seed: u32) -> List<u32> { Dive.all.map(dive => fingerprint(Puzzle(dive, seed))) }
+fn fingerprints(number: u32) -> List<u32> {
+  Dive.all.map(dive => fingerprint(Puzzle(dive, number)))
+}
 
 // Links and kept moves name a puzzle only by its dive and number.
 test "every Glow, and every number below 20270110, gives the puzzle that it always has" {

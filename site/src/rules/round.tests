@@ -50,10 +50,10 @@ type Move = lamp(u8) | accuse(u8) | answer(question: u8, neighbor: u8) | finish
 
 test "moves in any order come to the total that a plain tally gives" (
   dive: Dive,
-  seed: u32,
+  number: u32,
   moves: List<Move>,
 ) {
-  var played = Round(Puzzle(dive, seed))
+  var played = Round(Puzzle(dive, number))
   crabs = copy played.puzzle.colony
   var accused: CrabId? = none, is_right = [false; 5], is_over = false
   for move in moves + [Move.accuse(1), :finish] {

@@ -63,10 +63,10 @@ fn expect_shown(tab: BrowserTab, unbroken: Round) {
 // A round takes a quarter of a minute, so this tries only a few. rules/moves.stet proves the rest.
 test "two tabs that take turns, and are reloaded or reopened, play one unbroken round" {
   set_time_limit(240s)
-  (dive, seed) = (each(Dive.all), u32(each(0, 4_294_967_295)))
-  var rng = random.stream(seed, Int(dive))
-  address = "/?dive={dive.name}&colony={seed}"
-  var tabs = [open_paused(address), open_paused(address)], unbroken = Round(Puzzle(dive, seed))
+  (dive, number) = (each(Dive.all), u32(each(0, 4_294_967_295)))
+  var rng = random.stream(number, Int(dive))
+  address = "/?dive={dive.name}&colony={number}"
+  var tabs = [open_paused(address), open_paused(address)], unbroken = Round(Puzzle(dive, number))
   for move in whole_round {
     make(move, tabs[rng.below(2)], edit unbroken, edit rng)
     broken = rng.below(2)

@@ -15,7 +15,7 @@ fn left_by_earlier_page(key: Str, text: Str) -> BrowserTab {
 
 test "its round reopens just when that colony is still the same puzzle" {
   set_time_limit(120s)
-  (dive, seed, is_same) = each(
+  (dive, number, is_same) = each(
     ("glow", 20_270_110, true),
     ("glow", 4_294_967_295, true),
     ("gloom", 20_270_109, true),
@@ -24,13 +24,13 @@ test "its round reopens just when that colony is still the same puzzle" {
     ("abyss", 20_270_110, false),
     ("abyss", 4_294_967_295, false),
   )
-  tab = left_by_earlier_page("round/{dive}/{seed}", accusation)
-  for address in ["/", "/?dive={dive}&colony={seed}"] {
+  tab = left_by_earlier_page("round/{dive}/{number}", accusation)
+  for address in ["/", "/?dive={dive}&colony={number}"] {
     tab.visit(address)
     expect tab.texts(css(".step")) == [if is_same { "Step 2 of 3" } else { "Step 1 of 3" }]
   }
 
-  tab.visit("/?expedition={seed}")
+  tab.visit("/?expedition={number}")
   expect tab.is_visible("30 breaths left") == not is_same
 }
 

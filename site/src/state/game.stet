@@ -72,7 +72,7 @@ fn opening_pick(played: Round) -> CrabId? {
   if accused == leader { played.questions.last()?.crab } else { accused }
 }
 
-pub live query = "?dive={@shown.dive.name}&colony={@shown.seed}"
+pub live query = "?dive={@shown.dive.name}&colony={@shown.number}"
 
 // An ordinary round and an expedition's are different places, even in the same colony.
 live place = (@query, @outing.stop())
@@ -103,7 +103,7 @@ task name_expedition {
 task name_colony {
   run while @outing is :ordinary(_) and (@current.is_under_way() or @is_revealed)
 
-  router.replace("?dive={@shown.dive.name}&colony={@shown.seed}")
+  router.replace("?dive={@shown.dive.name}&colony={@shown.number}")
 }
 
 // There may have been no room for a reveal's best when it was made.

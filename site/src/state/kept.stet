@@ -19,23 +19,23 @@ const latest_key = "latest"
 // that number, and may still be open in a tab, so neither page may read the other's moves.
 const mended_suffix = "/mended"
 
-fn key_ending(levels: [Dive], seed: u32) -> Text {
-  if levels.any(level => puzzle.is_mended(level, seed)) {
-    "{seed}{mended_suffix}"
+fn key_ending(levels: [Dive], number: u32) -> Text {
+  if levels.any(level => puzzle.is_mended(level, number)) {
+    "{number}{mended_suffix}"
   } else {
-    "{seed}"
+    "{number}"
   }
 }
 
-fn key_for(level: Dive, seed: u32) -> Text {
-  "{round_prefix}{level.name}/{key_ending([level], seed)}"
+fn key_for(level: Dive, number: u32) -> Text {
+  "{round_prefix}{level.name}/{key_ending([level], number)}"
 }
 
 fn expedition_key(number: u32) -> Text { "{expedition_prefix}{key_ending(Dive.all, number)}" }
 
 fn key_of(opened: Outing) -> Text {
   match opened {
-    :ordinary(played) => key_for(played.puzzle.dive, played.puzzle.seed)
+    :ordinary(played) => key_for(played.puzzle.dive, played.puzzle.number)
     :expedition(trip, _) => expedition_key(trip.number)
   }
 }
@@ -48,13 +48,13 @@ pub fn text_of(opened: Outing) -> Text {
 }
 
 fn puzzle_at(key: Str) -> Puzzle? {
-  (level, seed) = (try key.strip_prefix(round_prefix)).cut('/')
-  Puzzle(try Dive.from_name(level), try u32.of(try seed?.to_int()))
+  (level, number) = (try key.strip_prefix(round_prefix)).cut('/')
+  Puzzle(try Dive.from_name(level), try u32.of(try number?.to_int()))
 }
 
 // Whether anything is kept of this colony, as a round or in an expedition.
-pub fn has(level: Dive, seed: u32) -> Bool {
-  Storage.get(:local, key_for(level, seed)) is not none or has_expedition(seed)
+pub fn has(level: Dive, number: u32) -> Bool {
+  Storage.get(:local, key_for(level, number)) is not none or has_expedition(number)
 }
 
 pub fn has_expedition(number: u32) -> Bool {
@@ -63,7 +63,7 @@ pub fn has_expedition(number: u32) -> Bool {
 
 // A round that's damaged, or that breaks a rule, counts as none.
 pub fn load(shown: Puzzle) -> Round? {
-  text = try Storage.get(:local, key_for(shown.dive, shown.seed))
+  text = try Storage.get(:local, key_for(shown.dive, shown.number))
   (try json.try_decode<Moves>(text)).replay(shown)
 }
 

@@ -140,7 +140,7 @@ test "a round outlasts 500 later ones" {
   first.close()
 
   tab = test_tabs.open_blank_tab()
-  for seed in 0..499 { tab.store(:local, "round/abyss/{seed}", one_lamp) }
+  for number in 0..499 { tab.store(:local, "round/abyss/{number}", one_lamp) }
   tab.visit("/?dive=gloom&colony=7")
   helpers.accuse(tab, "Coco")
   expect tab.stored_keys(:local).count(key => key.starts_with("round/")) == 501

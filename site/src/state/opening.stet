@@ -16,35 +16,35 @@ const first_dealt_expedition = 100_000_000
 // no number goes back to where the latest move was made, if it can.
 pub fn in_address() -> Outing {
   if number_in_address("expedition") is some(number) { return of_expedition(number) }
-  (named, seed) = (Dive.from_name(router.query("dive") else ""), number_in_address("colony"))
-  if seed is none and kept.latest() is some(latest) and latest.is_under_way() {
+  (named, number) = (Dive.from_name(router.query("dive") else ""), number_in_address("colony"))
+  if number is none and kept.latest() is some(latest) and latest.is_under_way() {
     if named is none or (latest is :ordinary(played) and named == played.puzzle.dive) {
       return newest(latest) else latest
     }
   }
 
   level = named else :glow
-  of_colony(level, seed else fresh_colony(level))
+  of_colony(level, number else fresh_colony(level))
 }
 
 fn number_in_address(name: Str) -> u32? { u32.of(try router.query(name)?.to_int()) }
 
-pub fn fresh_colony(level: Dive) -> u32 { fresh_seed([level], 0, last_dealt_colony) }
+pub fn fresh_colony(level: Dive) -> u32 { fresh_number([level], 0, last_dealt_colony) }
 
 pub fn fresh_expedition() -> u32 {
-  fresh_seed(Dive.all, first_dealt_expedition, u32.max_value())
+  fresh_number(Dive.all, first_dealt_expedition, u32.max_value())
 }
 
-// The browser has room for only a small share of the seeds, so this soon finds one.
-fn fresh_seed(levels: [Dive], first: u32, last: u32) -> u32 {
+// The browser has room for only a small share of the numbers, so this soon finds one.
+fn fresh_number(levels: [Dive], first: u32, last: u32) -> u32 {
   loop {
-    seed = u32(first + Random.below(Int(last) - first + 1))
-    if not levels.any(level => kept.has(level, seed)) { return seed }
+    number = u32(first + Random.below(Int(last) - first + 1))
+    if not levels.any(level => kept.has(level, number)) { return number }
   }
 }
 
-pub fn of_colony(level: Dive, seed: u32) -> Outing {
-  unplayed = Outing.ordinary(Round(Puzzle(level, seed)))
+pub fn of_colony(level: Dive, number: u32) -> Outing {
+  unplayed = Outing.ordinary(Round(Puzzle(level, number)))
   newest(unplayed) else unplayed
 }
 
@@ -60,8 +60,8 @@ pub fn newest(opened: Outing) -> Outing? {
   shown = opened.round().puzzle
   match opened {
     :ordinary(_) => {
-      if kept.has_expedition(shown.seed)
-          and kept.load_expedition(Expedition(shown.seed)) is some(trip) {
+      if kept.has_expedition(shown.number)
+          and kept.load_expedition(Expedition(shown.number)) is some(trip) {
         return outing.resume_at(trip, shown.dive)
       }
 

@@ -130,14 +130,17 @@ test "an address that names nothing returns to it, until it's left or another mo
 // A test's random numbers are the same on every run, so these are the colonies that would be next.
 test "a colony that's kept is never dealt, by a visit or by a button" {
   set_time_limit(120s)
-  (dive, next_seed) = each(("glow", 359800), ("gloom", 639468))
+  (dive, next_number) = each(("glow", 359800), ("gloom", 639468))
   is_kept = each(false, true)
   tab = test_tabs.open_blank_tab()
-  if is_kept { tab.store(:local, "round/{dive}/{next_seed}", reveal_for_30) }
+  if is_kept {
+    tab.store(:local, "round/{dive}/{next_number}", reveal_for_30)
+  }
+
   tab.visit("/")
   if dive == "gloom" { tab.click("Gloom") }
   helpers.accuse(tab, tab.texts(css(".marker"))[0])
-  expect (tab.address() == "/?dive={dive}&colony={next_seed}") == not is_kept
+  expect (tab.address() == "/?dive={dive}&colony={next_number}") == not is_kept
 }
 
 // A test's random numbers are the same on every run, so 359800 is the number that would be next.

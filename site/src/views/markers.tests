@@ -10,7 +10,7 @@ with test_tabs
 const both_views: List<Text> = ["Seafloor", "Family tree"]
 
 fn revealed(shown: Puzzle, accused: Str, width: Int, height: Int) -> BrowserTab {
-  tab = open_paused("/?dive={shown.dive.name}&colony={shown.seed}")
+  tab = open_paused("/?dive={shown.dive.name}&colony={shown.number}")
   tab.resize(width, height)
   give_up(tab, accused)
   tab
@@ -69,9 +69,9 @@ fn is_under(point: Point, covers: [BoundingBox]) -> Bool {
 
 test "on a desktop, no name hides Suki in Abyss 758790, or the arrow to Lint in Abyss 4242" {
   set_time_limit(120s)
-  (seed, accused, arrangement) =
+  (number, accused, arrangement) =
     each((u32(758_790), "Olaf", "Family tree"), (4242, "Lint", "Seafloor"))
-  shown = Puzzle(:abyss, seed)
+  shown = Puzzle(:abyss, number)
   tab = revealed(shown, accused, 1280, 800)
   settle_in(tab, arrangement)
   expect covered(tab, shown, accused) == []
