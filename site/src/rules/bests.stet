@@ -3,7 +3,8 @@ import ./dive { Dive }
 import ./outing { Outing }
 import ./round { Round }
 
-pub const expedition_key = "expedition"
+// The best expedition goes under this name.
+pub const expedition_name = "expedition"
 
 pub type Bests = Map<Text, Int>
 
@@ -23,7 +24,7 @@ pub fn of(opened: Outing) -> Bests {
     :expedition(trip, _) => for leg in trip.legs { add_total(edit earned, leg.round) }
   }
 
-  if opened.score() is some(points) { earned[expedition_key] = points }
+  if opened.score() is some(points) { earned[expedition_name] = points }
   earned
 }
 

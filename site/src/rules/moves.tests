@@ -8,7 +8,8 @@ fn reopened(dive: Dive, text: Str) -> Round? {
 // Olaf is accused, and the answers are Lint, Fern, Rita, Kiwa and none.
 const glow_round = `{"lamps":[],"accused":4,"answers":[0,1,5,3,null],"is_revealed":true}`
 
-// This also fails if a number comes to give another puzzle, which would spoil the rounds people have.
+// This also fails if a number comes to give another puzzle, which would spoil the rounds people
+// have.
 test "rounds that were kept by an earlier page still open" {
   expect reopened(:glow, glow_round)?.total() == 70
   expect reopened(:abyss, one_lamp)?.lamps_left() == 0

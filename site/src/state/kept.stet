@@ -15,27 +15,22 @@ pub const expedition_prefix = "expedition/"
 // Under this is the key of the round or expedition that had the latest move.
 const latest_key = "latest"
 
-// Moves in a mended colony have a key that ends with this. An earlier page has another puzzle for
-// that number, and may still be open in a tab, so neither page may read the other's moves.
-const mended_suffix = "/mended"
-
-fn key_ending(levels: [Dive], number: u32) -> Text {
-  if levels.any(level => puzzle.is_mended(level, number)) {
-    "{number}{mended_suffix}"
-  } else {
-    "{number}"
-  }
+// A round's key is as in "round/gloom/7", and an expedition's as in "expedition/7".
+fn round_key(level: Dive, number: u32) -> Text {
+  "{round_prefix}{level.name}/{number}{edition([level], number)}"
 }
 
-fn key_for(level: Dive, number: u32) -> Text {
-  "{round_prefix}{level.name}/{key_ending([level], number)}"
-}
+fn expedition_key(number: u32) -> Text { "{expedition_prefix}{number}{edition(Dive.all, number)}" }
 
-fn expedition_key(number: u32) -> Text { "{expedition_prefix}{key_ending(Dive.all, number)}" }
+// An earlier page has another puzzle for a mended colony's number, and may still be open in a tab.
+// The keys' endings differ, so that neither page reads the other's moves.
+fn edition(levels: [Dive], number: u32) -> Str {
+  if levels.any(level => puzzle.is_mended(level, number)) { "/mended" } else { "" }
+}
 
 fn key_of(opened: Outing) -> Text {
   match opened {
-    :ordinary(played) => key_for(played.puzzle.dive, played.puzzle.number)
+    :ordinary(played) => round_key(played.puzzle.dive, played.puzzle.number)
     :expedition(trip, _) => expedition_key(trip.number)
   }
 }
@@ -47,14 +42,9 @@ pub fn text_of(opened: Outing) -> Text {
   }
 }
 
-fn puzzle_at(key: Str) -> Puzzle? {
-  (level, number) = (try key.strip_prefix(round_prefix)).cut('/')
-  Puzzle(try Dive.from_name(level), try u32.of(try number?.to_int()))
-}
-
 // Whether anything is kept of this colony, as a round or in an expedition.
 pub fn has(level: Dive, number: u32) -> Bool {
-  Storage.get(:local, key_for(level, number)) is not none or has_expedition(number)
+  Storage.get(:local, round_key(level, number)) is not none or has_expedition(number)
 }
 
 pub fn has_expedition(number: u32) -> Bool {
@@ -63,7 +53,7 @@ pub fn has_expedition(number: u32) -> Bool {
 
 // A round that's damaged, or that breaks a rule, counts as none.
 pub fn load(shown: Puzzle) -> Round? {
-  text = try Storage.get(:local, key_for(shown.dive, shown.number))
+  text = try Storage.get(:local, round_key(shown.dive, shown.number))
   (try json.try_decode<Moves>(text)).replay(shown)
 }
 
@@ -84,15 +74,25 @@ pub fn save(opened: Outing) -> Bool {
   true
 }
 
+// The latest key may be damaged, or an earlier page's for another puzzle. So it counts only if it's
+// exactly one of the keys that this page has for its number.
 pub fn latest() -> Outing? {
   key = try Storage.get(:local, latest_key)
-  found = try load_named(key.strip_suffix(mended_suffix) else key)
-  if key_of(found) == key { found } else { none }
+  number = try number_in(key)
+  if key == expedition_key(number) {
+    return outing.resume(try load_expedition(Expedition(number)))
+  }
+
+  level = try Dive.all.first_where(it => key == round_key(it, number))
+  :ordinary(try load(Puzzle(level, number)))
 }
 
-fn load_named(key: Str) -> Outing? {
-  number = key.strip_prefix(expedition_prefix) else return :ordinary(try load(try puzzle_at(key)))
-  outing.resume(try load_expedition(Expedition(try u32.of(try number.to_int()))))
+fn number_in(key: Str) -> u32? {
+  for part in key.split('/') {
+    if part.to_int() is some(number) { return u32.of(number) }
+  }
+
+  none
 }
 
 // What's been left is no longer the latest, but it stays kept.

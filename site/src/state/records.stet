@@ -13,7 +13,7 @@ Records is Json
 live saved = storage.slot(storage_key, Records {})
 
 pub fn best(level: Dive) -> Int? { @saved.value.best.get(level.name) }
-pub fn best_expedition() -> Int? { @saved.value.best.get(bests.expedition_key) }
+pub fn best_expedition() -> Int? { @saved.value.best.get(bests.expedition_name) }
 
 // Counts every reveal in a round or an expedition, and saves any best that the browser lacks.
 pub fn count(opened: Outing) {
