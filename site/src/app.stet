@@ -46,10 +46,10 @@ view Colony() {
       match game.current.phase {
         :watching => <Watching/>
         :linking(_) => <Linking
-          key={game.query}
+          key={game.colony_key}
           question={game.current.questions[game.question_index]}
         />
-        :revealed(accused) => <Results key={game.query} accused={accused}/>
+        :revealed(accused) => <Results key={game.colony_key} accused={accused}/>
       }
     </section>
   </main>

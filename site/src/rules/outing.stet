@@ -45,6 +45,11 @@ pub fn Outing.stop(self) -> Stop? {
   if self is :expedition(_, stop) { stop } else { none }
 }
 
+// An ordinary round and an expedition's are different places, even in the same colony.
+pub fn Outing.place(self) -> (Dive, u32, Stop?) {
+  (@round().puzzle.dive, @round().puzzle.number, @stop())
+}
+
 pub fn Outing.film(self) -> Film {
   claim (result == :whole) == (self is :ordinary(_) or @round().phase is :revealed(_))
 

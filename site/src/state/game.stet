@@ -8,6 +8,7 @@ import ../rules/moves
 import ../rules/outing { Outing }
 import ../rules/round { Round }
 import ../rules/score { question_count }
+import ./address
 import ./kept
 import ./opening
 import ./playback
@@ -72,16 +73,14 @@ fn opening_pick(played: Round) -> CrabId? {
   if accused == leader { played.questions.last()?.crab } else { accused }
 }
 
-pub live query = "?dive={@shown.dive.name}&colony={@shown.number}"
+// A view with this key starts afresh in each colony.
+pub live colony_key = "{@shown.dive.name} {@shown.number}"
 
-// An ordinary round and an expedition's are different places, even in the same colony.
-live place = (@query, @outing.stop())
+live place = @outing.place()
 
 pub fn start(level: Dive) {
   leave_for(opening.of_colony(level, opening.fresh_colony(level)))
-
-  // This keeps a reload from going back to the colony that a link named.
-  router.replace("?dive={level.name}")
+  address.name_only(level)
 }
 
 pub fn start_expedition(number: u32) { leave_for(opening.of_expedition(number)) }
@@ -91,19 +90,6 @@ fn leave_for(next: Outing) {
   if @outing.is_under_way() { kept.leave(@outing) }
   @kept_moves = kept.text_of(next)
   move_on_to(next)
-}
-
-task name_expedition {
-  restart on @place
-
-  if @outing is :expedition(trip, _) { router.replace("?expedition={trip.number}") }
-}
-
-// From a round's first move, a reload comes back to it.
-task name_colony {
-  run while @outing is :ordinary(_) and (@current.is_under_way() or @is_revealed)
-
-  router.replace("?dive={@shown.dive.name}&colony={@shown.number}")
 }
 
 // There may have been no room for a reveal's best when it was made.

@@ -1,10 +1,10 @@
 // Which round or expedition to open, given what the browser has kept.
-import router
 import ../rules/dive { Dive }
 import ../rules/expedition { Expedition }
 import ../rules/outing { Outing }
 import ../rules/puzzle { Puzzle }
 import ../rules/round { Round }
+import ./address
 import ./kept
 
 const last_dealt_colony = 999_999
@@ -12,11 +12,11 @@ const last_dealt_colony = 999_999
 // From here up, an expedition's colonies are mended, and its number isn't a date.
 const first_dealt_expedition = 100_000_000
 
-// A link can name an expedition, or else a dive and a colony, as in ?dive=gloom&colony=7. One with
-// no number goes back to where the latest move was made, if it can.
+// An expedition outranks a dive and a colony. An address with no number goes back to where the
+// latest move was made, if it can.
 pub fn in_address() -> Outing {
-  if number_in_address("expedition") is some(number) { return of_expedition(number) }
-  (named, number) = (Dive.from_name(router.query("dive") else ""), number_in_address("colony"))
+  if address.expedition() is some(number) { return of_expedition(number) }
+  (named, number) = (address.dive(), address.colony())
   if number is none and kept.latest() is some(latest) and latest.is_under_way() {
     if named is none or (latest is :ordinary(played) and named == played.puzzle.dive) {
       return newest(latest) else latest
@@ -26,8 +26,6 @@ pub fn in_address() -> Outing {
   level = named else :glow
   of_colony(level, number else fresh_colony(level))
 }
-
-fn number_in_address(name: Str) -> u32? { u32.of(try router.query(name)?.to_int()) }
 
 pub fn fresh_colony(level: Dive) -> u32 { fresh_number([level], 0, last_dealt_colony) }
 

@@ -4,6 +4,7 @@ import widgets/tabs
 import ../rules/colony { CrabId, leader }
 import ../rules/dive { Dive }
 import ../rules/score
+import ../state/address
 import ../state/game
 import ./lineup { Lineup }
 import ./scorecard { Scorecard }
@@ -51,21 +52,18 @@ pub view Results(accused: CrabId) {
         <button on.click={game.start(deeper)}><Icon name={icons.arrow_down}/>"Dive deeper"</button>
       }
     }
-    // A move by the colony's own link would bar a friend from its expedition.
-    if game.outing is :expedition(trip, _) {
-      <LinkButton what="expedition" query="?expedition={trip.number}"/>
-    } else {
-      <LinkButton what="colony" query={game.query}/>
-    }
+    <LinkButton/>
   </div>
 }
 
-view LinkButton(what: Str, query: Str) {
-  live label = "Copy a link to this {what}"
+// In an expedition, a move by the colony's own link would bar a friend from it.
+view LinkButton() {
+  live what = if game.outing is :expedition(_, _) { "expedition" } else { "colony" }
+  live label = "Copy a link to this {@what}"
 
   fn copy_link() {
-    link = sharing.link_to(query)
-    await sharing.copy_text(link, "link", "Link copied. A friend will get this very {what}.")
+    link = sharing.link_to(address.of(game.outing))
+    await sharing.copy_text(link, "link", "Link copied. A friend will get this very {@what}.")
   }
 
   <button class="icon" aria-label={@label} data-tip={@label} on.click={await copy_link()}>

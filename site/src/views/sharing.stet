@@ -1,7 +1,7 @@
 import browser
 import widgets/toasts
 
-pub fn link_to(query: Str) -> Text { "{window.location.origin}{window.location.pathname}{query}" }
+pub fn link_to(query: Href) -> Text { "{window.location.origin}{window.location.pathname}{query}" }
 
 // If the browser refuses, the text is shown instead, under the name `what`.
 pub fn copy_text(text: Text, what: Text, success: Text) {

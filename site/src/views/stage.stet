@@ -47,10 +47,14 @@ pub view Stage() {
 
   <div class="stage" on.mount={follow_size(element)}>
     if @scale is some(scale) {
-      <Picture key="{game.query} {scale} {graphics.restorations}" scale={scale}/>
+      <Picture key="{game.colony_key} {scale} {graphics.restorations}" scale={scale}/>
     }
     if game.is_revealed { <TreeControls/> }
-    <Markers key={game.query} arranged={finale.arranged} is_family_tree={finale.is_family_tree}/>
+    <Markers
+      key={game.colony_key}
+      arranged={finale.arranged}
+      is_family_tree={finale.is_family_tree}
+    />
     if game.is_revealed and @scale is some(scale) {
       <Delays key="{scale} {graphics.restorations}" scale={scale}/>
     }

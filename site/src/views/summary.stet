@@ -3,6 +3,7 @@ import fields
 import icons { Icon }
 import extra/data_table
 import ../rules/expedition { Expedition, Leg, breath_credit }
+import ../state/address
 import ../state/game
 import ./sharing
 
@@ -52,7 +53,7 @@ pub view Summary(trip: Expedition) {
 }
 
 fn copy_result(number: u32, score: Int) {
-  link = sharing.link_to("?expedition={number}")
+  link = sharing.link_to(address.of_expedition(number))
   await sharing.copy_text(
     "I scored {score} on Expedition {number} of Which Crab Started It. {link}",
     "result",
