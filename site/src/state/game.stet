@@ -1,5 +1,4 @@
 // The round or the expedition that's being played, and what the player is looking at in it.
-import router
 import storage
 import ../rules/colony { CrabId, leader }
 import ../rules/dive { Dive }
@@ -21,6 +20,7 @@ var picked: CrabId? = opening_pick(@current)
 
 // The moves when this tab last loaded or saved them. Any since then couldn't be saved.
 var kept_moves = kept.text_of(@outing)
+pub live has_unsaved_moves = kept.text_of(@outing) != @kept_moves
 
 // However a reveal comes to be open, the best scores are at least what it earned.
 tested claim @are_bests_up_to_date
@@ -151,20 +151,6 @@ pub fn film_more() {
   next.breathe()
   keep(next)
   playback.play_from(end)
-}
-
-task guard_round {
-  run while @outing.is_under_way() and kept.text_of(@outing) != @kept_moves
-
-  (title, detail) = leaving_question()
-  await router.ask_before_leaving("{title} {detail}")
-}
-
-pub fn leaving_question() -> (Text, Text) {
-  match @outing {
-    :ordinary(_) => ("Leave this colony?", "Your guesses so far won't be scored.")
-    :expedition(_, _) => ("Leave this expedition?", "It has no score until its third reveal.")
-  }
 }
 
 pub fn can_point_at(crab: CrabId) -> Bool {

@@ -1,10 +1,10 @@
 import icons { Icon }
 import locale
-import widgets/dialog
 import ../rules/dive { Dive }
 import ../state/game
 import ../state/keys
 import ../state/records
+import ./leaving { may_leave }
 
 pub view Header() {
   live dive_shown = if game.outing.stop() is none | some(:colony(_)) {
@@ -72,10 +72,4 @@ fn start_todays() {
   number = u32(10_000 * today.year + 100 * today.month + today.day)
   if game.outing is :expedition(trip, _) and trip.number == number { return }
   if await may_leave() { game.start_expedition(number) }
-}
-
-fn may_leave() -> Bool {
-  if not game.outing.is_under_way() { return true }
-  (question, detail) = game.leaving_question()
-  await dialog.confirm(question, detail: detail, accept: "Leave", decline: "Stay")
 }
