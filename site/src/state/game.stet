@@ -22,19 +22,6 @@ var picked: CrabId? = opening_pick(@current)
 var kept_moves = kept.text_of(@outing)
 pub live has_unsaved_moves = kept.text_of(@outing) != @kept_moves
 
-// However a reveal comes to be open, the best scores are at least what it earned.
-tested claim @are_bests_up_to_date
-
-live are_bests_up_to_date = match @outing {
-  :ordinary(played) => is_counted(played)
-  :expedition(trip, _) => trip.legs.all(leg => is_counted(leg.round))
-    and (records.best_expedition() else 0) >= (trip.score() else 0)
-}
-
-fn is_counted(played: Round) -> Bool {
-  (records.best(played.puzzle.dive) else 0) >= (played.total() else 0)
-}
-
 pub live shown = @current.puzzle
 pub live film = @outing.film()
 pub live is_revealed = @current.phase is :revealed(_)
@@ -92,13 +79,9 @@ fn leave_for(next: Outing) {
   move_on_to(next)
 }
 
-// There may have been no room for a reveal's best when it was made.
-task count_first_outing { records.count(@outing) }
-
 fn move_on_to(next: Outing) {
   (last_place, last_phase) = (copy @place, copy @current.phase)
   @outing = next
-  records.count(@outing)
   if @place != last_place or @current.phase != last_phase {
     @question_index = opening_question(@current)
     @picked = opening_pick(@current)
@@ -114,6 +97,8 @@ live other_expeditions = storage.watch(kept.expedition_prefix, on.outside_change
 // Takes in the moves that another tab has made.
 fn catch_up() {
   newest = opening.newest(@outing) else return
+
+  // Its reveals count even if this tab keeps its own moves.
   records.count(newest)
   if not @outing.gives_way_to(newest, kept.text_of(newest) != @kept_moves) { return }
   @kept_moves = kept.text_of(newest)

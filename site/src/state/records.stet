@@ -4,6 +4,8 @@ import storage
 import ../rules/bests
 import ../rules/dive { Dive }
 import ../rules/outing { Outing }
+import ../rules/round { Round }
+import ./game
 
 const storage_key = "records"
 
@@ -14,6 +16,26 @@ live saved = storage.slot(storage_key, Records {})
 
 pub fn best(level: Dive) -> Int? { @saved.value.best.get(level.name) }
 pub fn best_expedition() -> Int? { @saved.value.best.get(bests.expedition_name) }
+
+// However a reveal comes to be open, the best scores are at least what it earned.
+tested claim @are_up_to_date
+
+live are_up_to_date = match game.outing {
+  :ordinary(played) => is_counted(played)
+  :expedition(trip, _) => trip.legs.all(leg => is_counted(leg.round))
+    and (best_expedition() else 0) >= (trip.score() else 0)
+}
+
+fn is_counted(played: Round) -> Bool {
+  (best(played.puzzle.dive) else 0) >= (played.total() else 0)
+}
+
+// An old reveal counts again, since there may have been no room for its best when it was made.
+task count_what_is_open {
+  restart on game.outing
+
+  count(game.outing)
+}
 
 // Counts every reveal in a round or an expedition, and saves any best that the browser lacks.
 pub fn count(opened: Outing) {
