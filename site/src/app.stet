@@ -3,6 +3,7 @@ import widgets/toasts
 import widgets/tooltips
 import ./state/game
 import ./state/keys
+import ./state/pick
 import ./views/air { Air }
 import ./views/barred { Barred }
 import ./views/header { Header }
@@ -47,7 +48,7 @@ view Colony() {
         :watching => <Watching/>
         :linking(_) => <Linking
           key={game.colony_key}
-          question={game.current.questions[game.question_index]}
+          question={game.current.questions[pick.question_index]}
         />
         :revealed(accused) => <Results key={game.colony_key} accused={accused}/>
       }

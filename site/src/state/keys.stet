@@ -1,6 +1,7 @@
 // The keyboard's shortcuts, and the help that lists them.
 import widgets/shortcuts { Command }
 import ./game
+import ./pick
 import ./playback
 
 pub type Shortcut = pause | back | forward | slow | lamp | film | help
@@ -27,7 +28,7 @@ pub fn press(event: KeyEvent) {
     :back => playback.step(-1)
     :forward => playback.step(1)
     :slow => playback.toggle_slow()
-    :lamp => game.place_lamp()
+    :lamp => pick.place_lamp()
     // A key that's held down would drain the tank.
     :film => if not event.repeat { game.film_more() }
     :help => @shows_help = true

@@ -3,10 +3,11 @@ import ../paint/traces { Chart, Row }
 import ../rules/colony { CrabId, leader }
 import ../state/finale
 import ../state/game
+import ../state/pick
 import ./trace_list { TraceList }
 
 pub view Lineup(crab: CrabId) {
-  live rows = game.compared.map(other => Row {
+  live rows = pick.compared.map(other => Row {
     crab: other,
     delay: game.shown.colony.crabs[other].link?.delay,
     head_start: finale.head_start(other),

@@ -4,11 +4,12 @@ import widgets/dialog
 import ../paint/traces { Chart, Row }
 import ../rules/score { Question }
 import ../state/game
+import ../state/pick
 import ./trace_list { TraceList }
 
 pub view Linking(question: Question) {
   live name = game.name_of(question.crab)
-  live rows = game.compared.map(crab => Row { crab, gap: game.gap_of(crab) })
+  live rows = pick.compared.map(crab => Row { crab, gap: pick.gap_of(crab) })
   live chart = Chart { rows: @rows, shows_hiccups: true }
 
   <hgroup>
@@ -43,8 +44,8 @@ view QuestionPicker() {
             "Question {index + 1}, answered"
           }
         }
-        aria-pressed={index == game.question_index}
-        on.click={game.show_question(index)}
+        aria-pressed={index == pick.question_index}
+        on.click={pick.show_question(index)}
       >
         if question.answer is none { "{index + 1}" } else { <Icon name={icons.check}/> }
       </button>
@@ -54,14 +55,14 @@ view QuestionPicker() {
 
 view Onward() {
   live is_last =
-    game.question_index + 1 == game.current.questions.size or game.current.unanswered() == 0
+    pick.question_index + 1 == game.current.questions.size or game.current.unanswered() == 0
 
   <button
-    class.primary={game.chosen is not none}
+    class.primary={pick.chosen is not none}
     on.click={
       // This button appears where Accuse was, so a double click would skip a question.
       if event.click_count > 1 { return }
-      if @is_last { await finish() } else { game.show_question(game.question_index + 1) }
+      if @is_last { await finish() } else { pick.show_question(pick.question_index + 1) }
     }
   >
     if @is_last { "Reveal" } else { "Next crab" }

@@ -7,6 +7,7 @@ import ../rules/colony { CrabId, leader }
 import ../rules/layout { Layout, Point }
 import ../state/finale
 import ../state/game
+import ../state/pick
 
 const least_flag_pixels = 16.0
 const percent_per_unit = 100.0 / layout.width
@@ -49,13 +50,13 @@ fn place_labels(picture_width: F64, name_sizes: Map<CrabId, Point>) -> Labels? {
   if picture_width == 0.0 { return none }
   pixel = layout.width / picture_width
   foremost: List<CrabId> = if game.is_revealed {
-    [game.subject else leader, leader, accused]
+    [pick.subject else leader, leader, accused]
   } else {
     [accused]
   }
 
   var names = Map<CrabId, Point>()
-  for crab in foremost + game.compared {
+  for crab in foremost + pick.compared {
     if name_sizes.get(crab) is some(size) { names[crab] = size * pixel }
   }
 
@@ -63,7 +64,7 @@ fn place_labels(picture_width: F64, name_sizes: Map<CrabId, Point>) -> Labels? {
     arranged: finale.settled,
     is_family_tree: finale.is_family_tree,
     arrows: if game.is_revealed {
-      arrows.of_reveal(game.current, game.compared, 1.0)
+      arrows.of_reveal(game.current, pick.compared, 1.0)
     } else {
       arrows.of_guesses(game.current)
     },
@@ -85,14 +86,14 @@ view Marker(crab: CrabId, place: Point, size: F64, placed: Labels?, on.measure_n
 
   <button
     class="plain marker"
-    class.named={if game.is_revealed { @name is not none } else { game.compared.has(crab) }}
-    class.subject={game.subject == crab}
-    aria-pressed={game.chosen == crab}
-    disabled={not game.can_point_at(crab)}
+    class.named={if game.is_revealed { @name is not none } else { pick.compared.has(crab) }}
+    class.subject={pick.subject == crab}
+    aria-pressed={pick.chosen == crab}
+    disabled={not pick.can_point_at(crab)}
     style.left="{100.0 * place.x / layout.width}%"
     style.top="{100.0 * place.y / layout.height}%"
     style.width="{86.0 * size / layout.width}%"
-    on.click={game.point_at(crab)}
+    on.click={pick.point_at(crab)}
   >
     <Pinned
       class="name"

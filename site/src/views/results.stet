@@ -6,6 +6,7 @@ import ../rules/dive { Dive }
 import ../rules/score
 import ../state/address
 import ../state/game
+import ../state/pick
 import ./lineup { Lineup }
 import ./scorecard { Scorecard }
 import ./sharing
@@ -39,7 +40,7 @@ pub view Results(accused: CrabId) {
   </tabs.Tabs>
   <tabs.Panel id="details" class="details">
     match @detail {
-      :claws => <Lineup crab={game.subject else leader}/>
+      :claws => <Lineup crab={pick.subject else leader}/>
       :points => <Scorecard accused={accused}/>
     }
   </tabs.Panel>

@@ -7,6 +7,7 @@ import ../paint/seabed
 import ../paint/sprites { Sprites }
 import ../rules/layout
 import ../state/game
+import ../state/pick
 import ../state/graphics
 import ../state/playback
 import ../state/finale
@@ -15,12 +16,12 @@ import ./tree_controls { TreeControls }
 
 live looks = List.filled_by(game.shown.colony.size(), crab => Look {
   is_lit: game.current.is_lit(crab),
-  is_faded: not game.can_point_at(crab) and game.subject != crab,
+  is_faded: not pick.can_point_at(crab) and pick.subject != crab,
   head_start: finale.head_start(crab),
 })
 
 live links = if game.is_revealed {
-  arrows.of_reveal(game.current, game.compared, finale.growth)
+  arrows.of_reveal(game.current, pick.compared, finale.growth)
 } else {
   arrows.of_guesses(game.current)
 }

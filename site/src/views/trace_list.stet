@@ -4,6 +4,7 @@ import ../paint/brush
 import ../paint/traces { Chart }
 import ../rules/gap
 import ../state/game
+import ../state/pick
 import ../state/graphics
 import ../state/playback
 
@@ -25,9 +26,9 @@ pub view TraceList(chart: Chart, label: Str) {
       for row in chart.rows key row.crab {
         <button
           class="plain trace"
-          aria-pressed={game.chosen == row.crab}
-          disabled={not game.can_point_at(row.crab)}
-          on.click={game.point_at(row.crab)}
+          aria-pressed={pick.chosen == row.crab}
+          disabled={not pick.can_point_at(row.crab)}
+          on.click={pick.point_at(row.crab)}
         >
           <strong>{game.name_of(row.crab)}</strong>
           if row.gap is some(ticks) { <small class="gap">{gap.describe(ticks)}</small> }

@@ -4,6 +4,7 @@ import ../paint/traces { Chart, Row }
 import ../rules/colony { CrabId }
 import ../rules/dive { Dive }
 import ../state/game
+import ../state/pick
 import ./trace_list { TraceList }
 
 table advice(level: Dive) -> Str {
@@ -21,7 +22,7 @@ pub view Watching() {
     "One of these {game.shown.colony.size()} crabs is making up the dance. Each of the others "
     "copies a neighbor, a moment late. {advice(game.shown.dive)}"
   </p>
-  if game.subject is some(crab) {
+  if pick.subject is some(crab) {
     <Suspect crab={crab}/>
   } else {
     <div class="invitation">
@@ -33,20 +34,20 @@ pub view Watching() {
 }
 
 view Suspect(crab: CrabId) {
-  live rows = game.compared.map(other => Row {
+  live rows = pick.compared.map(other => Row {
     crab: other,
     is_lit: game.current.is_lit(other),
-    gap: game.gap_of(other),
+    gap: pick.gap_of(other),
   })
 
   <div class="actions">
     if not game.shown.dive.is_lit() {
-      <button disabled={not game.current.can_place_lamp(crab)} on.click={game.place_lamp()}>
+      <button disabled={not game.current.can_place_lamp(crab)} on.click={pick.place_lamp()}>
         <Icon name={icons.flashlight}/>
         "Put a lamp here ({game.current.lamps_left()} left)"
       </button>
     }
-    <button class="primary" on.click={game.accuse()}>"Accuse {game.name_of(crab)}"</button>
+    <button class="primary" on.click={pick.accuse()}>"Accuse {game.name_of(crab)}"</button>
   </div>
   <TraceList chart={Chart { rows: @rows }} label="{game.name_of(crab)} and its neighbors"/>
   <small class="muted">
