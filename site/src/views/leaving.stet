@@ -2,6 +2,7 @@
 import router
 import widgets/dialog
 import ../state/game
+import ../state/session
 
 live question = match game.outing {
   :ordinary(_) => ("Leave this colony?", "Your guesses so far won't be scored.")
@@ -17,7 +18,7 @@ pub fn may_leave() -> Bool {
 
 // The browser asks only if a move would be lost.
 task guard_unsaved_moves {
-  run while game.outing.is_under_way() and game.has_unsaved_moves
+  run while game.outing.is_under_way() and session.has_unsaved_moves
 
   (title, detail) = @question
   await router.ask_before_leaving("{title} {detail}")
