@@ -3,14 +3,11 @@ import browser
 import math { tau }
 import random { Rng }
 import ../rules/layout { Point }
-import ../state/graphics
 
 pub type Pen = CanvasRenderingContext2D
 
 // Sizes a canvas to `scale` pixels for each unit, and returns a pen that draws in those units.
-// Every canvas is watched from here, including the sprites', which aren't on the page.
 pub fn pen_for(canvas: HTMLCanvasElement, width: F64, height: F64, scale: F64) -> Pen? {
-  graphics.watch(canvas)
   canvas.width = width * scale
   canvas.height = height * scale
   pen = try canvas.get_context("2d")

@@ -77,6 +77,11 @@ pub fn Sprites.new() -> Sprites {
   }
 }
 
+pub fn Sprites.canvases(self) -> List<HTMLCanvasElement> {
+  furs = ([@unlit] + @by_rhythm).flat_map(fur => [fur.halo, fur.upper_arm, fur.forearm])
+  ([@body, @unlit_body] + furs).map(part => part.image)
+}
+
 // A limb points to the right, and its hairs lean toward the claw.
 fn paint_limb(pen: Pen, length: F64, hair_length: F64, color: Color) {
   var rng = random.new(1)

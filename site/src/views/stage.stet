@@ -8,9 +8,9 @@ import ../paint/sprites { Sprites }
 import ../rules/layout
 import ../state/game
 import ../state/pick
-import ../state/graphics
 import ../state/playback
 import ../state/finale
+import ./canvas { Canvas }
 import ./markers { Markers }
 import ./tree_controls { TreeControls }
 
@@ -48,7 +48,7 @@ pub view Stage() {
 
   <div class="stage" on.mount={follow_size(element)}>
     if @scale is some(scale) {
-      <Picture key="{game.colony_key} {scale} {graphics.restorations}" scale={scale}/>
+      <Picture key="{game.colony_key} {scale}" scale={scale}/>
     }
     if game.is_revealed { <TreeControls/> }
     <Markers
@@ -56,8 +56,14 @@ pub view Stage() {
       arranged={finale.arranged}
       is_family_tree={finale.is_family_tree}
     />
+    // The arrows' delays have a canvas of their own, in front of the crabs' names, flags and rings.
     if game.is_revealed and @scale is some(scale) {
-      <Delays key="{scale} {graphics.restorations}" scale={scale}/>
+      <Canvas
+        key="{scale}"
+        class="delays"
+        aria-hidden="true"
+        on.mount={await paint_delays(element, scale)}
+      />
     }
   </div>
 }
@@ -69,46 +75,39 @@ fn scale_for(element: HTMLElement) -> F64 {
 }
 
 view Picture(scale: F64) {
-  <canvas
+  <Canvas
+    class="seabed"
     class.dimmed={finale.is_family_tree}
     aria-hidden="true"
     on.mount={paint_seabed(element, scale)}
-  ></canvas>
-  <canvas
+  />
+  <Canvas
     class="crabs"
     role="img"
     aria-label="{game.shown.colony.size()} yeti crabs wave their claws around a vent"
-    on.mount={await animate(element, scale)}
-  ></canvas>
+    on.mount={await paint_crabs(element, scale)}
+  />
 }
 
-fn paint_seabed(canvas: HTMLCanvasElement, scale: F64) {
-  pen = brush.pen_for(canvas, layout.width, layout.height, scale) else return
+fn paint_seabed(element: HTMLCanvasElement, scale: F64) {
+  pen = brush.pen_for(element, layout.width, layout.height, scale) else return
   seabed.paint(pen, layout.vent(game.shown), game.shown.source())
 }
 
-fn animate(canvas: HTMLCanvasElement, scale: F64) {
-  pen = brush.pen_for(canvas, layout.width, layout.height, scale) else return
+fn paint_crabs(element: HTMLCanvasElement, scale: F64) {
+  pen = brush.pen_for(element, layout.width, layout.height, scale) else return
   parts = Sprites()
-  loop {
-    painted = (@frame, game.film)
-    scene.paint(pen, parts, game.film.clips(game.shown.dances), painted.0)
-    await until (@frame, game.film) != painted
-  }
+  for image in parts.canvases() { canvas.watch_offscreen(image) }
+  await canvas.keep_painted(
+    () => (@frame, game.film),
+    ((now, film)) => scene.paint(pen, parts, film.clips(game.shown.dances), now),
+  )
 }
 
-// The arrows' delays have a canvas of their own, in front of the crabs' names, flags and rings.
-view Delays(scale: F64) {
-  live wanted = (@links, finale.arranged)
-
-  fn keep_painted(canvas: HTMLCanvasElement) {
-    pen = brush.pen_for(canvas, layout.width, layout.height, scale) else return
-    loop {
-      painted = @wanted
-      arrows.paint_delays(pen, painted.0, painted.1)
-      await until @wanted != painted
-    }
-  }
-
-  <canvas class="delays" aria-hidden="true" on.mount={await keep_painted(element)}></canvas>
+fn paint_delays(element: HTMLCanvasElement, scale: F64) {
+  pen = brush.pen_for(element, layout.width, layout.height, scale) else return
+  await canvas.keep_painted(
+    () => (@links, finale.arranged),
+    ((all, arranged)) => arrows.paint_delays(pen, all, arranged),
+  )
 }

@@ -5,20 +5,19 @@ import ../paint/traces { Chart }
 import ../rules/gap
 import ../state/game
 import ../state/pick
-import ../state/graphics
 import ../state/playback
+import ./canvas { Canvas }
 
 pub view TraceList(chart: Chart, label: Str) {
   live wanted = (chart, playback.time, game.film)
 
-  fn animate(canvas: HTMLCanvasElement) {
+  fn paint_traces(element: HTMLCanvasElement) {
     scale = window.device_pixel_ratio.clamp(2.0, 3.0)
-    pen = brush.pen_for(canvas, traces.width, chart.height(), scale) else return
-    loop {
-      painted = @wanted
-      traces.paint(pen, painted.0, game.film.clips(game.shown.dances), painted.1)
-      await until @wanted != painted
-    }
+    pen = brush.pen_for(element, traces.width, chart.height(), scale) else return
+    await canvas.keep_painted(
+      () => @wanted,
+      ((rows, time, film)) => traces.paint(pen, rows, film.clips(game.shown.dances), time),
+    )
   }
 
   <div class="traces" role="group" aria-label={label}>
@@ -38,12 +37,12 @@ pub view TraceList(chart: Chart, label: Str) {
       }
     </div>
     // A new canvas has its shape from the start, or the panel would lose its scroll position.
-    <canvas
+    <Canvas
       class="ribbons"
       aria-hidden="true"
       style.aspect-ratio="{traces.width} / {chart.height()}"
-      key="{chart.rows.size} {graphics.restorations}"
-      on.mount={await animate(element)}
-    ></canvas>
+      key={chart.rows.size}
+      on.mount={await paint_traces(element)}
+    />
   </div>
 }
