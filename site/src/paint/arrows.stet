@@ -20,14 +20,16 @@ pub table Kind | color: Str | thickness: F64 | sidestep: F64 {
 // `drawn` is the share of the arrow's length that shows.
 pub data Arrow { model: CrabId, follower: CrabId, kind: Kind, delay: Int? = none, drawn: F64 = 1.0 }
 
-pub fn of_guesses(played: Round) -> List<Arrow> {
+// A round shows its guesses, until the reveal shows the wrong ones and the tree.
+pub fn of_round(played: Round, picked: [CrabId], growth: F64) -> List<Arrow> {
+  if played.phase is not :revealed(_) { return of_guesses(played) }
+  of_mistakes(played) + of_tree(played.puzzle.colony, picked, growth)
+}
+
+fn of_guesses(played: Round) -> List<Arrow> {
   played.questions.filter_map(question => {
     some(Arrow { model: try question.answer, follower: question.crab, kind: :guess })
   })
-}
-
-pub fn of_reveal(played: Round, picked: [CrabId], growth: F64) -> List<Arrow> {
-  of_mistakes(played) + of_tree(played.puzzle.colony, picked, growth)
 }
 
 fn of_mistakes(played: Round) -> List<Arrow> {

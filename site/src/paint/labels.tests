@@ -1,8 +1,12 @@
+// The labels that guess_labels and reveal_labels place.
 import random
-import ../rules/colony { Colony }
+import ../rules/colony { Colony, leader }
 import ../rules/dive { Dive }
+import ../rules/family_tree
 import ../rules/puzzle { Puzzle }
 import ../rules/samples { bushy_colony }
+import ./guess_labels
+import ./reveal_labels
 
 // These are about the sizes that the page measures, in a picture that's this many pixels wide.
 fn request(
@@ -16,7 +20,6 @@ fn request(
   em = max(10_000.0 / pixels, 15.0)
   Request {
     arranged: seafloor else family_tree.of(crabs),
-    is_family_tree: seafloor is none,
     arrows: arrows.of_tree(crabs, chain, 1.0),
     accused,
     flag_size: 16_000.0 / pixels,
@@ -29,14 +32,12 @@ fn is_under(point: Point, label: Label, margin: F64) -> Bool {
     and (point.y - label.center.y).abs() < label.size.y / 2.0 + margin
 }
 
-fn crown_of(placed: Labels) -> Label { placed.crown else panic("the leader has no flag") }
-
 // This works out the shells, heads and delays for itself.
-fn expect_tree_in_sight(wanted: Request) {
-  (placed, spacing) = (place(wanted), wanted.arranged.spacing)
+fn expect_tree_in_sight(wanted: Request, is_family_tree: Bool) {
+  (placed, spacing) = (reveal_labels.place(wanted, is_family_tree), wanted.arranged.spacing)
   shells = wanted.arranged.places.map(place => Point { ..place, y: place.y + 0.09 * spacing })
-  all = [(leader, crown_of(placed)), (wanted.accused, placed.accused)]
-    + placed.names.map((crab, name) => (crab, name))
+  all = [(leader, placed.crown), (wanted.accused, placed.labels.accused)]
+    + placed.labels.names.map((crab, name) => (crab, name))
   for index, (crab, label) in all {
     expect not shells.any(shell => is_under(shell, label, 0.1 * spacing))
     expect is_under(shells[crab], label, 0.35 * spacing)
@@ -61,7 +62,8 @@ test "each label is by its crab, and clear of the tree and the other labels" (
   (count, crabs) = (dive.crab_count, shown.colony)
   for seafloor in [some(layout.on_seafloor(shown)), none] {
     for pixels in [374.0, 374.0 + 4.0 * F64(wider)] {
-      expect_tree_in_sight(request(crabs, seafloor, accused % count, picked % count, pixels))
+      wanted = request(crabs, seafloor, accused % count, picked % count, pixels)
+      expect_tree_in_sight(wanted, is_family_tree: seafloor is none)
     }
   }
 }
@@ -69,7 +71,7 @@ test "each label is by its crab, and clear of the tree and the other labels" (
 test "on a phone, there's room for a flag by any crab of the bushiest trees" (seed: u32) {
   crabs = bushy_colony(:abyss, seed)
   for crab in 0..crabs.size() {
-    expect_tree_in_sight(request(crabs, none, crab, crab, 374.0))
+    expect_tree_in_sight(request(crabs, none, crab, crab, 374.0), is_family_tree: true)
   }
 }
 
@@ -81,7 +83,7 @@ test "a desktop has room for nearly every name, and a phone for most" {
     for seafloor in [some(layout.on_seafloor(shown)), none] {
       wanted = request(shown.colony, seafloor, 47, 47, pixels)
       asked += wanted.names.size
-      named += place(wanted).names.size
+      named += reveal_labels.place(wanted, is_family_tree: seafloor is none).labels.names.size
     }
   }
 
@@ -97,8 +99,8 @@ test "no label hides the head of a wrong guess" (number: u32, asked: u8) {
     (from, to) = (arranged.shell(model), arranged.shell(follower))
     along = (to - from) / from.distance_to(to)
     head = to - along * (0.18 * arranged.spacing + 6.0) + Point { x: -along.y, y: along.x } * 11.0
-    placed = place(wanted)
-    for label in placed.names.values() + [crown_of(placed), placed.accused] {
+    placed = reveal_labels.place(wanted, is_family_tree: false)
+    for label in placed.labels.names.values() + [placed.crown, placed.labels.accused] {
       expect not is_under(head, label, 4.0)
     }
   }
@@ -126,13 +128,13 @@ test "during the questions, every name and the flag are by their crabs, and off 
   for pixels in [374.0, 374.0 + 4.0 * F64(wider)] {
     size = Point { x: 3.9, y: 1.45 } * max(10_000.0 / pixels, 15.0)
     names = Map.of(huddle + [subject], crab => (crab, size))
-    placed = place_among_guesses(Request {
+    placed = guess_labels.place(Request {
       ..request(crabs, arranged, huddle[0], subject, pixels),
       arrows: guesses,
       names,
     })
 
-    expect placed.names.size == names.size and placed.crown is none
+    expect placed.names.size == names.size
     for (crab, label) in placed.names.map((crab, name) => (crab, name))
         + [(huddle[0], placed.accused)] {
       expect is_under(arranged.shell(crab), label, 0.41 * arranged.spacing)

@@ -63,7 +63,7 @@
 .crown { background: #ffd646 }
 .accused { bottom: 86%; rotate: 180deg; background: #fff3e0 }
 
-/* From the accusation on, paint/labels.stet finds a place for each flag, and for the names that fit. */
+/* From the accusation on, paint/ finds a place for each flag, and for the names that fit. */
 .marker .placed {
   inset: 50% auto auto 50%;
   translate: calc(var(--x) * 1cqw - 50%) calc(var(--y) * 1cqw - 50%);

@@ -2,7 +2,9 @@
 import browser
 import icons { Icon }
 import ../paint/arrows
-import ../paint/labels { Label, Labels }
+import ../paint/guess_labels
+import ../paint/labels { Label, Labels, Request }
+import ../paint/reveal_labels
 import ../rules/colony { CrabId, leader }
 import ../rules/layout { Layout, Point }
 import ../state/finale
@@ -44,45 +46,55 @@ fn size_of(element: HTMLElement) -> Point {
   Point { x: bounds.width, y: bounds.height }
 }
 
+data Placed { labels: Labels, crown: Label? = none }
+
 // The places are chosen for the grown tree and the settled crabs, so that they don't flicker.
-fn place_labels(picture_width: F64, name_sizes: Map<CrabId, Point>) -> Labels? {
-  accused = try game.current.accused()
+fn place_labels(picture_width: F64, name_sizes: Map<CrabId, Point>) -> Placed? {
   if picture_width == 0.0 { return none }
   pixel = layout.width / picture_width
-  foremost: List<CrabId> = if game.is_revealed {
-    [pick.subject else leader, leader, accused]
-  } else {
-    [accused]
+  match game.current.phase {
+    :watching => none
+    :linking(accused) => Placed {
+      labels: guess_labels.place(request(accused, [accused], name_sizes, pixel)),
+    }
+    :revealed(accused) => {
+      wanted = request(accused, [pick.subject else leader, leader, accused], name_sizes, pixel)
+      found = reveal_labels.place(wanted, finale.is_family_tree)
+      Placed { labels: found.labels, crown: found.crown }
+    }
   }
+}
 
+// The `foremost` crabs' names are placed first. A `pixel` is that many of the layout's units.
+fn request(
+  accused: CrabId,
+  foremost: [CrabId],
+  name_sizes: Map<CrabId, Point>,
+  pixel: F64,
+) -> Request {
   var names = Map<CrabId, Point>()
   for crab in foremost + pick.compared {
     if name_sizes.get(crab) is some(size) { names[crab] = size * pixel }
   }
 
-  wanted = labels.Request {
+  Request {
     arranged: finale.settled,
-    is_family_tree: finale.is_family_tree,
-    arrows: if game.is_revealed {
-      arrows.of_reveal(game.current, pick.compared, 1.0)
-    } else {
-      arrows.of_guesses(game.current)
-    },
+    arrows: arrows.of_round(game.current, pick.compared, 1.0),
     accused,
     flag_size: max(least_flag_pixels * pixel, 0.22 * finale.settled.spacing),
     names,
   }
-
-  if game.is_revealed { labels.place(wanted) } else { labels.place_among_guesses(wanted) }
 }
 
-view Marker(crab: CrabId, place: Point, size: F64, placed: Labels?, on.measure_name: Point) {
-  live name: Label? = placed?.names.get(crab)
+view Marker(crab: CrabId, place: Point, size: F64, placed: Placed?, on.measure_name: Point) {
+  live name: Label? = placed?.labels.names.get(crab)
 
   // In the family tree, a name that was left off shows to the right, unless the picture's edge or
   // its crab's flag is there.
   live is_leftward = place.x > 0.8 * layout.width
-    or (game.current.accused() == crab and placed is some(all) and all.accused.center.x > place.x)
+    or (game.current.accused() == crab
+      and placed is some(all)
+      and all.labels.accused.center.x > place.x)
 
   <button
     class="plain marker"
@@ -108,7 +120,7 @@ view Marker(crab: CrabId, place: Point, size: F64, placed: Labels?, on.measure_n
       <Pinned
         class="flag accused"
         crab={crab}
-        label={placed?.accused}
+        label={placed?.labels.accused}
         role="img"
         aria-label="whom you accused"
       >

@@ -20,11 +20,7 @@ live looks = List.filled_by(game.shown.colony.size(), crab => Look {
   head_start: finale.head_start(crab),
 })
 
-live links = if game.is_revealed {
-  arrows.of_reveal(game.current, pick.compared, finale.growth)
-} else {
-  arrows.of_guesses(game.current)
-}
+live links = arrows.of_round(game.current, pick.compared, finale.growth)
 
 live frame = Frame {
   time: playback.time,
