@@ -51,6 +51,10 @@ class Screenshot:
     def __init__(self, width, pixel_ratio, pixels):
         self.width, self.pixel_ratio, self.pixels = width, pixel_ratio, pixels
 
+    def color_at(self, x, y):
+        start = 4 * (int(y * self.pixel_ratio) * self.width + int(x * self.pixel_ratio))
+        return self.pixels[start:start + 3]
+
     def colors_in(self, box):
         left, top, right, bottom = (round(edge * self.pixel_ratio) for edge in box)
         right, bottom = max(right, left + 1), max(bottom, top + 1)
@@ -121,6 +125,11 @@ class Tab:
             }}"""
             wait_until(lambda: self.run(press), f"there's a button for {label}")
             self.next_frames()
+
+    def point_at(self, box):
+        left, top, right, bottom = box
+        self.call("Input.dispatchMouseEvent", type="mouseMoved", x=(left + right) / 2, y=(top + bottom) / 2)
+        self.next_frames()
 
     def go_to_tick(self, tick):
         self.run(f"""{{
