@@ -12,8 +12,6 @@ pub type Round {
   pub readonly lamps: List<CrabId> = [],
   pub readonly questions: List<Question> = [],
 }
-  claim @lamps.size <= @puzzle.dive.lamps
-  claim every lamp in @lamps { lamp < @puzzle.colony.size() }
   claim are_legal_lamps(@puzzle, @lamps)
   // An accusation brings five questions about different crabs, and none is the leader or the
   // accused.
@@ -65,7 +63,7 @@ pub fn Round.accused(self) -> CrabId? {
   }
 }
 
-// Whether the player would lose anything by leaving now.
+// Whether the player has made a move, and hasn't yet reached the reveal.
 pub fn Round.is_under_way(self) -> Bool {
   claim result == (@phase is not :revealed(_) and @lamps.size + @questions.size > 0)
 
@@ -82,11 +80,10 @@ pub fn Round.lamps_left(self) -> Size { @puzzle.dive.lamps - @lamps.size }
 pub fn Round.is_lit(self, crab: CrabId) -> Bool {
   require crab < @puzzle.colony.size()
   claim never panics
-  claim if @lamps.has(crab) or @phase is not :watching { result }
-  claim if @lamps.is_empty() and @phase is :watching { result == (@puzzle.dive == :glow) }
-  claim if @puzzle.dive != :glow and @phase is :watching {
-    result == @lamps.any(lamp => lights(@puzzle.colony, lamp, crab))
-  }
+  claim result
+    == (@puzzle.dive == :glow
+      or @phase is not :watching
+      or @lamps.any(lamp => lights(@puzzle.colony, lamp, crab)))
 
   @puzzle.dive.is_lit()
     or @phase is not :watching

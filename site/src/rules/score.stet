@@ -20,15 +20,6 @@ pub table credit(links: Size) -> Int {
 // These are the amounts that README.md gives.
 claim every links: Size { credit(links) == ([50, 30, 20, 10, 5].get(links) else 2) }
 
-// Every guess earns something, and a nearer one never earns less.
-claim every links: Size { credit(links) > 0 }
-
-claim every near: Size {
-  every far: Size {
-    if near < far { credit(near) >= credit(far) }
-  }
-}
-
 pub fn for_accusation(crabs: Colony, accused: CrabId) -> Int {
   require accused < crabs.size()
   claim result == credit(crabs.chain_to(accused).size - 1)

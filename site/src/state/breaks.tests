@@ -81,7 +81,7 @@ test "two tabs that take turns, and are reloaded or reopened, play one unbroken 
   }
 }
 
-// The air is tallied here from the ticket's words, without the Expedition type.
+// The air is tallied here by README.md's rules, without the Expedition type.
 test "two tabs that take turns, and come back by any link, play one expedition on one tank" {
   set_time_limit(240s)
   number = u32(each(0, 4_294_967_295))
