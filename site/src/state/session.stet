@@ -8,18 +8,19 @@ import ./playback
 import ./records
 
 pub var outing = opening.in_address()
+live moves = kept.text_of(@outing)
 
 // The moves when this tab last loaded or saved them. Any since then couldn't be saved.
-var kept_moves = kept.text_of(@outing)
+var kept_moves = @moves
 
-pub live has_unsaved_moves = kept.text_of(@outing) != @kept_moves
+pub live has_unsaved_moves = @moves != @kept_moves
 
 // This alone changes the two vars. `is_kept` says that `next` has just been loaded or saved.
 fn show(next: Outing, is_kept: Bool) {
   is_new_place = next.place() != @outing.place()
   is_new_phase = next.round().phase != @outing.round().phase
   @outing = next
-  if is_kept { @kept_moves = kept.text_of(next) }
+  if is_kept { @kept_moves = @moves }
   if is_new_place or is_new_phase { pick.start_over() }
 
   // A breath that couldn't be saved may have given way, and taken its ticks with it.
@@ -41,7 +42,7 @@ pub fn take_step(step: fn(edit Outing)) -> Bool {
 
   var next = copy @outing
   step(edit next)
-  has_moved = kept.text_of(next) != kept.text_of(@outing)
+  has_moved = kept.text_of(next) != @moves
   show(next, is_kept: has_moved and kept.save(next))
   has_moved
 }
