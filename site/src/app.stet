@@ -4,6 +4,7 @@ import widgets/tooltips
 import ./state/game
 import ./state/keys
 import ./state/pick
+import ./state/session
 import ./views/air { Air }
 import ./views/barred { Barred }
 import ./views/header { Header }
@@ -18,11 +19,11 @@ import ./views/watching { Watching }
 view Page() {
   <div
     class="page dark"
-    class.has-air={game.outing is :expedition(_, _)}
+    class.has-air={session.outing is :expedition(_, _)}
     on.keydown={keys.press(event)}
   >
     <Header/>
-    match game.outing {
+    match session.outing {
       :expedition(trip, :summary) => <main><Summary trip={trip}/></main>
       :expedition(trip, :barred(level)) => <main>
         <Barred number={trip.number} played={level}/>
@@ -41,7 +42,7 @@ view Colony() {
     <section class="screen" aria-label="The colony">
       <Stage/>
       <Transport/>
-      if game.outing is :expedition(trip, _) { <Air trip={trip}/> }
+      if session.outing is :expedition(trip, _) { <Air trip={trip}/> }
     </section>
     <section class="panel" aria-label="Your guesses" tabindex="-1">
       match game.current.phase {

@@ -4,6 +4,7 @@ import router
 import ../rules/dive { Dive }
 import ../rules/outing { Outing }
 import ./game
+import ./session
 
 pub fn of(opened: Outing) -> Href {
   match opened {
@@ -26,8 +27,8 @@ pub fn name_only(level: Dive) { router.replace("?dive={level.name}") }
 
 // A reload comes back to an expedition as soon as it's open, and to a round from its first move.
 task name_outing {
-  run while game.outing is :expedition(_, _) or game.current.is_under_way() or game.is_revealed
-  restart on game.outing.place()
+  run while session.outing is :expedition(_, _) or game.current.is_under_way() or game.is_revealed
+  restart on session.outing.place()
 
-  router.replace(of(game.outing))
+  router.replace(of(session.outing))
 }

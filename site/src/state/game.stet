@@ -8,10 +8,9 @@ import ./opening
 import ./playback
 import ./session
 
-pub live outing = session.outing
-pub live current: Round = @outing.round()
+pub live current: Round = session.outing.round()
 pub live shown = @current.puzzle
-pub live film = @outing.film()
+pub live film = session.outing.film()
 pub live is_revealed = @current.phase is :revealed(_)
 
 // A view with this key starts afresh in each colony.

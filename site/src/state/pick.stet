@@ -4,6 +4,7 @@ import ../rules/gap
 import ../rules/round { Round }
 import ../rules/score { question_count }
 import ./game
+import ./session
 
 pub var question_index: Size = 0
 var picked: CrabId? = none
@@ -27,7 +28,7 @@ pub live compared: List<CrabId> = match @subject {
   none => []
 }
 
-pub fn gap_of(crab: CrabId) -> Int? { gap.between(game.outing, try @subject, crab) }
+pub fn gap_of(crab: CrabId) -> Int? { gap.between(session.outing, try @subject, crab) }
 
 task begin { start_over() }
 

@@ -5,7 +5,7 @@ import ../rules/bests
 import ../rules/dive { Dive }
 import ../rules/outing { Outing }
 import ../rules/round { Round }
-import ./game
+import ./session
 
 const storage_key = "records"
 
@@ -20,7 +20,7 @@ pub fn best_expedition() -> Int? { @saved.value.best.get(bests.expedition_name) 
 // However a reveal comes to be open, the best scores are at least what it earned.
 tested claim @are_up_to_date
 
-live are_up_to_date = match game.outing {
+live are_up_to_date = match session.outing {
   :ordinary(played) => is_counted(played)
   :expedition(trip, _) => trip.legs.all(leg => is_counted(leg.round))
     and (best_expedition() else 0) >= (trip.score() else 0)
@@ -32,9 +32,9 @@ fn is_counted(played: Round) -> Bool {
 
 // An old reveal counts again, since there may have been no room for its best when it was made.
 task count_what_is_open {
-  restart on game.outing
+  restart on session.outing
 
-  count(game.outing)
+  count(session.outing)
 }
 
 // Counts every reveal in a round or an expedition, and saves any best that the browser lacks.

@@ -2,6 +2,7 @@
 import icons { Icon }
 import ../rules/expedition { Expedition, tank }
 import ../state/game
+import ../state/session
 
 pub view Air(trip: Expedition) {
   <div class="air" role="group" aria-label="Air">
@@ -17,7 +18,7 @@ pub view Air(trip: Expedition) {
     <button
       data-tip="Spend a breath"
       data-tip-keys="F"
-      disabled={not game.outing.can_breathe()}
+      disabled={not session.outing.can_breathe()}
       on.click={game.film_more()}
     >
       <Icon name={icons.video}/>

@@ -4,8 +4,10 @@ import browser
 // A reset wipes each canvas and its pen, and the browser later restores them blank.
 var restorations = 0
 
-// When any canvas is restored, each of these is made afresh, and its on.mount runs again.
-pub view Canvas(...canvas) {<canvas key={@restorations} ...></canvas>}
+pub view Canvas(...canvas) {
+  // When any canvas is restored, this is made afresh, and its on.mount runs again.
+  <canvas key={@restorations} ...></canvas>
+}
 
 // The event doesn't bubble, so it's caught on its way down.
 task watch_the_page {

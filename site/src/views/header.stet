@@ -4,10 +4,11 @@ import ../rules/dive { Dive }
 import ../state/game
 import ../state/keys
 import ../state/records
+import ../state/session
 import ./leaving { may_leave }
 
 pub view Header() {
-  live dive_shown = if game.outing.stop() is none | some(:colony(_)) {
+  live dive_shown = if session.outing.stop() is none | some(:colony(_)) {
     some(game.shown.dive)
   } else {
     none
@@ -29,7 +30,7 @@ pub view Header() {
     </div>
     <button
       class="expedition"
-      aria-pressed={game.outing is :expedition(_, _)}
+      aria-pressed={session.outing is :expedition(_, _)}
       data-tip="Today's three dives, on one tank of air"
       on.click={await start_todays()}
     >
@@ -70,6 +71,6 @@ fn describe(level: Dive) -> Text {
 fn start_todays() {
   today = locale.local_date(Clock.now()) else panic("the browser doesn't know its own time zone")
   number = u32(10_000 * today.year + 100 * today.month + today.day)
-  if game.outing is :expedition(trip, _) and trip.number == number { return }
+  if session.outing is :expedition(trip, _) and trip.number == number { return }
   if await may_leave() { game.start_expedition(number) }
 }

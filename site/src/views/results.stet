@@ -7,6 +7,7 @@ import ../rules/score
 import ../state/address
 import ../state/game
 import ../state/pick
+import ../state/session
 import ./lineup { Lineup }
 import ./scorecard { Scorecard }
 import ./sharing
@@ -45,7 +46,7 @@ pub view Results(accused: CrabId) {
     }
   </tabs.Panel>
   <div class="actions">
-    if game.outing is :expedition(_, _) {
+    if session.outing is :expedition(_, _) {
       <button class="primary" on.click={game.go_on()}>"Go on"</button>
     } else {
       <button class="primary" on.click={game.start(game.shown.dive)}>"Play again"</button>
@@ -59,11 +60,11 @@ pub view Results(accused: CrabId) {
 
 // In an expedition, a move by the colony's own link would bar a friend from it.
 view LinkButton() {
-  live what = if game.outing is :expedition(_, _) { "expedition" } else { "colony" }
+  live what = if session.outing is :expedition(_, _) { "expedition" } else { "colony" }
   live label = "Copy a link to this {@what}"
 
   fn copy_link() {
-    link = sharing.link_to(address.of(game.outing))
+    link = sharing.link_to(address.of(session.outing))
     await sharing.copy_text(link, "link", "Link copied. A friend will get this very {@what}.")
   }
 
