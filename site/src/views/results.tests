@@ -3,6 +3,7 @@ import ./helpers { accuse, give_up, open_colony, play }
 
 with test_tabs
 
+// This is README.md's example.
 test "a perfect round scores 100" {
   tab = open_colony()
   play(tab, "Lint", ["Lint", "Fern", "Rita", "Kiwa", "Echo"])
